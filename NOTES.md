@@ -1,0 +1,23 @@
+# Notes
+
+## Open questions about the spec
+- **Which pair of items is "earlier"?** Pairs are taken in dictionary order: (0, 1), (0, 2), …,
+  (1, 2), (1, 3) and so on. The other reading, (0, 1), (0, 2), (1, 2), (0, 3), wasn't chosen.
+- **Is an edge exactly at the threshold kept?** Yes, since the spec removes only "worse" edges.
+- **What if a count falls in the middle of a tie?** The caller gets exactly that many groups, and
+  the later of the tied edges is cut first.
+
+## Rules that must always hold
+1. My forest connects everything that my edges connect, has no cycle, and no other such forest has
+   a better total weight.
+2. Ties never surprise me: I get exactly the edges, in the same order, that I'd get by stably
+   sorting them and keeping each one that closes no cycle.
+3. I get a route exactly when two items are connected, it follows real edges, and no other route has
+   a better worst edge.
+4. Two items share a group at a threshold exactly when edges no worse than it connect them, and
+   every item is in exactly one group.
+5. If I ask for a number of groups, I get exactly that many, or am told which numbers are possible.
+6. Input with no right answer, such as an item that doesn't exist or a NaN, is refused, and never
+   gives me a wrong answer.
+7. An edge list costs me about as much as sorting it, and a distance function takes quadratic time
+   and linear memory.
