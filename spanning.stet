@@ -5,7 +5,7 @@
 
 pub module
 
-import ./links { Branch, is_as_good }
+import ./links { is_as_good }
 import ./sparse
 
 pub type Edge<W: Owned> = links.Edge<W>
@@ -41,8 +41,8 @@ pub fn of_edges<W: Ordered + Owned + Copy>(
   goal: Goal = :minimum,
 ) -> Forest<W> fails BadEdge {
   check_edges(item_count, edges, (a, b) => a <= b)
-  branches = sparse.grow(item_count, edges, (a, b) => is_as_good(a, b, goal, (x, y) => x <= y))
-  assemble(item_count, branches, (a, b) => is_as_good(a, b, goal, (x, y) => x <= y))
+  kept = sparse.grow(item_count, edges, (a, b) => is_as_good(a, b, goal, (x, y) => x <= y))
+  Forest { item_count, links: kept }
 }
 
 fn check_edges<W: Owned>(item_count: Size, edges: [Edge<W>], is_at_most: fn(W, W) -> Bool) {
@@ -52,15 +52,6 @@ fn check_edges<W: Owned>(item_count: Size, edges: [Edge<W>], is_at_most: fn(W, W
     // A NaN is neither better nor worse than anything, so no forest would be the best.
     if not is_at_most(weight, weight) { fail BadEdge.unordered_weight(index) }
   }
-}
-
-fn assemble<W: Owned + Copy>(
-  item_count: Size,
-  take branches: List<Branch<W>>,
-  is_as_good_as: fn(W, W) -> Bool,
-) -> Forest<W> {
-  branches.sort_with((x, y) => x.link.precedes(y.link, is_as_good_as))
-  Forest { item_count, links: branches.map(branch => branch.link) }
 }
 
 // How many connected parts the graph has. An item with no edges is a tree of its own.
