@@ -11,9 +11,16 @@ pub data Link<W: Owned> { index: Size, a: Size, b: Size, weight: W }
 // Whether lighter or heavier edges are better.
 pub type Goal = minimum | maximum
 
-pub fn is_as_good<W>(weight: W, other: W, goal: Goal, is_at_most: fn(W, W) -> Bool) -> Bool {
-  match goal {
-    :minimum => is_at_most(weight, other)
-    :maximum => is_at_most(other, weight)
+// How a forest compares weights. `is_at_most` is a total order, as `<=` is.
+pub data Order<W: Owned> { is_at_most: fn(W, W) -> Bool, goal: Goal }
+
+pub fn Order.is_better(self, weight: W, other: W) -> Bool {
+  match @goal {
+    :minimum => not @is_at_most(other, weight)
+    :maximum => not @is_at_most(weight, other)
   }
 }
+
+// A NaN is neither better nor worse than anything, so with one, no forest would be the best. This
+// also catches a caller who gives `<` for `<=`, which would send ties the wrong way.
+pub fn Order.can_rank(self, weight: W) -> Bool { @is_at_most(weight, weight) }

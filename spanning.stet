@@ -5,7 +5,7 @@
 
 pub module
 
-import ./links { is_as_good }
+import ./links { Order }
 import ./sparse
 
 pub type Edge<W: Owned> = links.Edge<W>
@@ -17,6 +17,7 @@ pub type Forest<W: Owned> {
   pub readonly item_count: Size,
   // The edges that were kept, best first, and earliest first among equals.
   pub readonly links: List<Link<W>>,
+  order: Order<W>,
 }
 
 // Each case holds the index of the first edge that was refused.
@@ -40,19 +41,28 @@ pub fn of_edges<W: Ordered + Owned + Copy>(
   edges: [Edge<W>],
   goal: Goal = :minimum,
 ) -> Forest<W> fails BadEdge {
-  check_edges(item_count, edges, (a, b) => a <= b)
-  kept = sparse.grow(item_count, edges, (a, b) => is_as_good(a, b, goal, (x, y) => x <= y))
-  Forest { item_count, links: kept }
+  of_edges_with(item_count, edges, in_natural_order, goal)
 }
 
-fn check_edges<W: Owned>(item_count: Size, edges: [Edge<W>], is_at_most: fn(W, W) -> Bool) {
+// Like of_edges, for weights in an order of your own. `is_at_most` must be a total order, as `<=`
+// is, and two weights tie if each is at most the other. It's a named function and not a closure,
+// since the forest keeps it.
+pub fn of_edges_with<W: Owned + Copy>(
+  item_count: Size,
+  edges: [Edge<W>],
+  take is_at_most: fn(W, W) -> Bool,
+  goal: Goal = :minimum,
+) -> Forest<W> fails BadEdge {
+  order = Order { is_at_most, goal }
   for index, Edge { a, b, weight } in edges {
-    if not (0 <= a < item_count and 0 <= b < item_count) { fail BadEdge.unknown_end(index) }
-
-    // A NaN is neither better nor worse than anything, so no forest would be the best.
-    if not is_at_most(weight, weight) { fail BadEdge.unordered_weight(index) }
+    if not (0 <= a < item_count and 0 <= b < item_count) { fail :unknown_end(index) }
+    if not order.can_rank(weight) { fail :unordered_weight(index) }
   }
+
+  Forest { item_count, links: sparse.grow(item_count, edges, order), order }
 }
+
+fn in_natural_order<W: Ordered>(a: W, b: W) -> Bool { a <= b }
 
 // How many connected parts the graph has. An item with no edges is a tree of its own.
 pub fn Forest.tree_count(self) -> Size { @item_count - @links.size }

@@ -2,7 +2,7 @@
 //
 // The edges are sorted once, and from then on each is known by its rank in that order. That settles
 // ties, and lets a RankSet stand in for the usual heap, which is several times slower.
-import ./links { Edge, Link }
+import ./links { Edge, Link, Order }
 import ./rank_set { RankSet }
 
 // The ranks of the edges that touch each item, one item after another.
@@ -32,17 +32,13 @@ fn adjacency_of<W: Owned>(item_count: Size, ranked: [Link<W>]) -> Adjacency {
 fn Adjacency.around(self, item: Size) -> [Size] { @ranks[@starts[item]..@starts[item + 1]] }
 
 // Returns the forest's links, best first. Every edge's ends must be items.
-pub fn grow<W: Owned + Copy>(
-  item_count: Size,
-  edges: [Edge<W>],
-  is_as_good_as: fn(W, W) -> Bool,
-) -> List<Link<W>> {
+pub fn grow<W: Owned + Copy>(item_count: Size, edges: [Edge<W>], order: Order<W>) -> List<Link<W>> {
   var ranked = List.filled_by(edges.size, index => {
     Edge { a, b, weight } = edges[index]
     Link { index, a, b, weight }
   })
 
-  ranked.sort_with((x, y) => not is_as_good_as(y.weight, x.weight))
+  ranked.sort_with((x, y) => order.is_better(x.weight, y.weight))
   adjacency = adjacency_of(item_count, ranked)
 
   // The frontier holds the edges that have exactly one end in the tree. So an edge enters it when
