@@ -24,3 +24,10 @@ pub fn Order.is_better(self, weight: W, other: W) -> Bool {
 // A NaN is neither better nor worse than anything, so with one, no forest would be the best. This
 // also catches a caller who gives `<` for `<=`, which would send ties the wrong way.
 pub fn Order.can_rank(self, weight: W) -> Bool { @is_at_most(weight, weight) }
+
+// The better weight comes first, and the earlier edge breaks a tie. Since no two edges rank the
+// same, only one forest is best, and so Prim's algorithm finds the same one as Kruskal's.
+pub fn Order.precedes(self, link: Link<W>, other: Link<W>) -> Bool {
+  if @is_better(other.weight, link.weight) { return false }
+  link.index < other.index or @is_better(link.weight, other.weight)
+}

@@ -5,12 +5,14 @@
 
 pub module
 
+import ./dense
 import ./links { Order }
 import ./sparse
 
 pub type Edge<W: Owned> = links.Edge<W>
 pub type Link<W: Owned> = links.Link<W>
 pub type Goal = links.Goal
+pub type BadDistance = dense.BadDistance
 
 // The best tree for each connected part of a graph.
 pub type Forest<W: Owned> {
@@ -27,12 +29,11 @@ BadEdge is Shown {
   fn text(self) -> Text {
     match self {
       :unknown_end(index) => "edge {index} ends at an item that doesn't exist"
-      :unordered_weight(index) => "the weight of edge {index} {unordered}"
+      :unordered_weight(index) =>
+        "the weight of edge {index} can't be ordered, since it isn't at most itself"
     }
   }
 }
-
-const unordered = "can't be ordered, since it isn't at most itself"
 
 // Finds the best forest over the items 0..item_count. The edges may include loops, and several
 // between the same two items.
@@ -60,6 +61,29 @@ pub fn of_edges_with<W: Owned + Copy>(
   }
 
   Forest { item_count, links: sparse.grow(item_count, edges, order), order }
+}
+
+// Finds the best tree over some items, each of which is then known by its position. The answer is
+// that of of_edges for an edge between each pair, in the order (0, 1), (0, 2), …, (1, 2), (1, 3)
+// and so on, but it needs only linear memory. `distance` is called once for each pair, with the
+// earlier item first. If it fails, so does this call.
+pub fn of_distances<T, W: Ordered + Owned + Copy, E>(
+  items: [T],
+  distance: fn(T, T) -> W fails E,
+  goal: Goal = :minimum,
+) -> Forest<W> fails BadDistance | E {
+  of_distances_with(items, distance, in_natural_order, goal)
+}
+
+// Like of_distances, for weights in an order of your own, which is as in of_edges_with.
+pub fn of_distances_with<T, W: Owned + Copy, E>(
+  items: [T],
+  distance: fn(T, T) -> W fails E,
+  take is_at_most: fn(W, W) -> Bool,
+  goal: Goal = :minimum,
+) -> Forest<W> fails BadDistance | E {
+  order = Order { is_at_most, goal }
+  Forest { item_count: items.size, links: dense.grow(items, distance, order), order }
 }
 
 fn in_natural_order<W: Ordered>(a: W, b: W) -> Bool { a <= b }
