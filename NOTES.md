@@ -12,7 +12,7 @@
    a better total weight.
 2. Ties never surprise me: I get exactly the edges, in the same order, that I'd get by stably
    sorting them and keeping each one that closes no cycle.
-3. I get a route exactly when two items are connected, it follows real edges, and no other route has
+3. I get a path exactly when two items are connected, it follows real edges, and no other path has
    a better worst edge.
 4. Two items share a group at a threshold exactly when edges no worse than it connect them, and
    every item is in exactly one group.

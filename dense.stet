@@ -1,6 +1,7 @@
 // Prim's algorithm for a distance function. It measures each pair once, when the first of the two
 // joins the tree, and remembers only the best link to each item that's still outside.
 import ./links { Link, Order }
+import ./trees { Branch }
 
 // The distance between these two items can't be ordered.
 pub data BadDistance { a: Size, b: Size }
@@ -14,13 +15,13 @@ BadDistance is Shown {
 // The best link so far from the tree to an item outside it.
 type Offer<W: Owned> { item: Size, link: Link<W> }
 
-// Returns the tree's links, best first.
+// Returns the tree's branches, best first.
 pub fn grow<T, W: Owned + Copy, E>(
   items: [T],
   distance: fn(T, T) -> W fails E,
   order: Order<W>,
-) -> List<Link<W>> fails BadDistance | E {
-  var offers = List<Offer<W>>(), kept = List<Link<W>>()
+) -> List<Branch<W>> fails BadDistance | E {
+  var offers = List<Offer<W>>(), branches = List<Branch<W>>()
   for item in 1..items.size {
     offers.push(Offer { item, link: measure(items, 0, item, distance, order) })
   }
@@ -34,11 +35,11 @@ pub fn grow<T, W: Owned + Copy, E>(
       if order.precedes(link, offer.link) { offer.link = link }
     }
 
-    kept.push(newest.link)
+    branches.push(Branch { item: newest.item, turn: branches.size, link: newest.link })
   }
 
-  kept.sort_with((x, y) => order.precedes(x, y))
-  kept
+  branches.sort_with((x, y) => order.precedes(x.link, y.link))
+  branches
 }
 
 fn find_best<W: Owned>(offers: [Offer<W>], order: Order<W>) -> Size {

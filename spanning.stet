@@ -8,6 +8,7 @@ pub module
 import ./dense
 import ./links { Order }
 import ./sparse
+import ./trees { Branch, Trees }
 
 pub type Edge<W: Owned> = links.Edge<W>
 pub type Link<W: Owned> = links.Link<W>
@@ -20,6 +21,7 @@ pub type Forest<W: Owned> {
   // The edges that were kept, best first, and earliest first among equals.
   pub readonly links: List<Link<W>>,
   order: Order<W>,
+  trees: Trees,
 }
 
 // Each case holds the index of the first edge that was refused.
@@ -60,7 +62,7 @@ pub fn of_edges_with<W: Owned + Copy>(
     if not order.can_rank(weight) { fail :unordered_weight(index) }
   }
 
-  Forest { item_count, links: sparse.grow(item_count, edges, order), order }
+  assemble(item_count, sparse.grow(item_count, edges, order), order)
 }
 
 // Finds the best tree over some items, each of which is then known by its position. The answer is
@@ -83,10 +85,55 @@ pub fn of_distances_with<T, W: Owned + Copy, E>(
   goal: Goal = :minimum,
 ) -> Forest<W> fails BadDistance | E {
   order = Order { is_at_most, goal }
-  Forest { item_count: items.size, links: dense.grow(items, distance, order), order }
+  assemble(items.size, dense.grow(items, distance, order), order)
 }
 
 fn in_natural_order<W: Ordered>(a: W, b: W) -> Bool { a <= b }
 
+fn assemble<W: Owned + Copy>(
+  item_count: Size,
+  branches: [Branch<W>],
+  take order: Order<W>,
+) -> Forest<W> {
+  Forest {
+    item_count,
+    links: branches.map(branch => branch.link),
+    order,
+    trees: Trees(item_count, branches),
+  }
+}
+
 // How many connected parts the graph has. An item with no edges is a tree of its own.
 pub fn Forest.tree_count(self) -> Size { @item_count - @links.size }
+
+pub data BottleneckPath<W: Owned> {
+  // The items that it visits, including both ends.
+  items: List<Size>,
+  // links[i] joins items[i] and items[i + 1]. Its `a` and `b` are as given, so may face either way.
+  links: List<Link<W>>,
+  // The worst link, or the latest edge of those that tie. A path from an item to itself has none.
+  worst: Link<W>?,
+}
+
+pub data UnknownItem { item: Int }
+
+UnknownItem is Shown {
+  fn text(self) -> Text { "item {@item} doesn't exist" }
+}
+
+// Returns a path whose worst edge is as good as that of any path in the original graph, or none if
+// the items aren't connected. It takes time in proportion to the path's length, or if there's none,
+// to the depth of the two trees.
+pub fn Forest.bottleneck_path<W: Owned + Copy>(self, start: Int, end: Int) -> BottleneckPath<W>?
+    fails UnknownItem {
+  for item in [start, end] {
+    if not 0 <= item < @item_count { fail UnknownItem { item } }
+  }
+
+  walk = try @trees.walk(start, end)
+  BottleneckPath {
+    items: walk.items,
+    links: walk.positions.map(position => @links[position]),
+    worst: walk.positions.max().map(position => @links[position]),
+  }
+}

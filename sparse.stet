@@ -4,6 +4,7 @@
 // ties, and lets a RankSet stand in for the usual heap, which is several times slower.
 import ./links { Edge, Link, Order }
 import ./rank_set { RankSet }
+import ./trees { Branch }
 
 // The ranks of the edges that touch each item, one item after another.
 type Adjacency { starts: List<Size>, ranks: List<Size> }
@@ -31,8 +32,15 @@ fn adjacency_of<W: Owned>(item_count: Size, ranked: [Link<W>]) -> Adjacency {
 
 fn Adjacency.around(self, item: Size) -> [Size] { @ranks[@starts[item]..@starts[item + 1]] }
 
-// Returns the forest's links, best first. Every edge's ends must be items.
-pub fn grow<W: Owned + Copy>(item_count: Size, edges: [Edge<W>], order: Order<W>) -> List<Link<W>> {
+// A Branch whose link is known by its rank.
+type Choice { rank: Size, item: Size, turn: Size }
+
+// Returns the forest's branches, best first. Every edge's ends must be items.
+pub fn grow<W: Owned + Copy>(
+  item_count: Size,
+  edges: [Edge<W>],
+  order: Order<W>,
+) -> List<Branch<W>> {
   var ranked = List.filled_by(edges.size, index => {
     Edge { a, b, weight } = edges[index]
     Link { index, a, b, weight }
@@ -44,7 +52,7 @@ pub fn grow<W: Owned + Copy>(item_count: Size, edges: [Edge<W>], order: Order<W>
   // The frontier holds the edges that have exactly one end in the tree. So an edge enters it when
   // its first end joins, and leaves when its second does.
   var frontier = RankSet(ranked.size), has_joined = List.filled(item_count, false)
-  var kept = List<Size>()
+  var choices = List<Choice>()
   for root in 0..item_count {
     var newest: Size = root
     while not has_joined[newest] {
@@ -52,10 +60,10 @@ pub fn grow<W: Owned + Copy>(item_count: Size, edges: [Edge<W>], order: Order<W>
       for rank in adjacency.around(newest) { frontier.toggle(rank) }
       best = frontier.lowest() else break
       newest = if has_joined[ranked[best].a] { ranked[best].b } else { ranked[best].a }
-      kept.push(best)
+      choices.push(Choice { rank: best, item: newest, turn: choices.size })
     }
   }
 
-  kept.sort()
-  kept.map(rank => ranked[rank])
+  choices.sort_by_int(choice => choice.rank)
+  choices.map(Choice { rank, item, turn } => Branch { item, turn, link: ranked[rank] })
 }

@@ -13,6 +13,22 @@ pub fn Sketch.graph(self) -> Graph {
   Graph { item_count: @item_count, edges }
 }
 
+// Generated points on a small grid, and the graph that has an edge between each pair of them.
+pub data Cloud { points: List<(Weight, Weight)> } where points.size <= 12
+
+pub fn blocks_apart(p: (Weight, Weight), q: (Weight, Weight)) -> Int {
+  (p.0 - q.0).abs() + (p.1 - q.1).abs()
+}
+
+pub fn Cloud.graph(self) -> Graph {
+  var edges = List<Edge<Int>>()
+  for a, point in @points {
+    for b in a + 1..@points.size { edges.push(Edge(a, b, blocks_apart(point, @points[b]))) }
+  }
+
+  Graph { item_count: @points.size, edges }
+}
+
 // Any of the 4,096 graphs on four items in which each pair has no edge, or one that weighs 1 to 3.
 pub const small_graph_count = 4096
 
@@ -63,4 +79,19 @@ pub fn kruskal(graph: Graph, goal: Goal) -> List<Link<Int>> {
 
 pub fn as_edges(links: [Link<Int>]) -> List<Edge<Int>> {
   links.map(link => Edge(link.a, link.b, link.weight))
+}
+
+pub fn without_worse(graph: Graph, threshold: Int, goal: Goal) -> List<Edge<Int>> {
+  graph.edges.filter(edge => badness(edge.weight, goal) <= badness(threshold, goal))
+}
+
+// The best weight that still connects two items once all worse edges have been removed.
+pub fn bottleneck(graph: Graph, start: Size, end: Size, goal: Goal) -> Int? {
+  weights = Set.of(graph.edges.map(edge => edge.weight)).keys()
+  for weight in weights.sorted_by(weight => badness(weight, goal)) {
+    labels = components(graph.item_count, without_worse(graph, weight, goal))
+    if labels[start] == labels[end] { return weight }
+  }
+
+  none
 }
