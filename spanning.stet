@@ -6,6 +6,7 @@
 pub module
 
 import ./dense
+import ./groups
 import ./links { Order }
 import ./sparse
 import ./trees { Branch, Trees }
@@ -14,6 +15,7 @@ pub type Edge<W: Owned> = links.Edge<W>
 pub type Link<W: Owned> = links.Link<W>
 pub type Goal = links.Goal
 pub type BadDistance = dense.BadDistance
+pub type Groups = groups.Groups
 
 // The best tree for each connected part of a graph.
 pub type Forest<W: Owned> {
@@ -136,4 +138,20 @@ pub fn Forest.bottleneck_path<W: Owned + Copy>(self, start: Int, end: Int) -> Bo
     links: walk.positions.map(position => @links[position]),
     worst: walk.positions.max().map(position => @links[position]),
   }
+}
+
+pub data BadThreshold {}
+
+BadThreshold is Shown {
+  fn text(self) -> Text {
+    "the threshold can't be ordered, since it isn't at most itself"
+  }
+}
+
+// Returns the connected parts of the original graph once every edge that's worse than the threshold
+// is removed. One that ties with it stays. This takes linear time.
+pub fn Forest.groups_at(self, threshold: W) -> Groups fails BadThreshold {
+  if not @order.can_rank(threshold) { fail BadThreshold {} }
+  kept = @links.partition_point(link => not @order.is_better(threshold, link.weight))
+  groups.by_leader(@trees.leaders(kept))
 }

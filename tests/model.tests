@@ -1,5 +1,5 @@
 // Slow, plain answers that are written from SPEC.md, and use only the package's types.
-import spanning { Edge, Goal, Link }
+import spanning { Edge, Goal, Groups, Link }
 
 pub data Graph { item_count: Size, edges: List<Edge<Int>> }
 
@@ -94,4 +94,15 @@ pub fn bottleneck(graph: Graph, start: Size, end: Size, goal: Goal) -> Int? {
   }
 
   none
+}
+
+// The connected parts, each in ascending order, and in the order of their first items.
+pub fn groups(item_count: Size, edges: [Edge<Int>]) -> Groups {
+  labels = components(item_count, edges)
+  items = List<Size>.filled_by(item_count, item => item)
+  firsts = items.filter(item => labels[item] == item)
+  Groups {
+    members: firsts.map(first => items.filter(item => labels[item] == first)),
+    group_of: labels.map(label => firsts.count(first => first < label)),
+  }
 }
