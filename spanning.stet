@@ -155,3 +155,23 @@ pub fn Forest.groups_at(self, threshold: W) -> Groups fails BadThreshold {
   kept = @links.partition_point(link => not @order.is_better(threshold, link.weight))
   groups.by_leader(@trees.leaders(kept))
 }
+
+// The counts that are possible are `fewest..=most`, from one group for each tree to one for each
+// item.
+pub data ImpossibleCount { count: Int, fewest: Size, most: Size }
+
+ImpossibleCount is Shown {
+  fn text(self) -> Text {
+    "the number of groups can't be {@count}, only from {@fewest} to {@most}"
+  }
+}
+
+// Returns exactly `count` groups, by cutting the forest's worst links. Of those that tie, the later
+// edge is cut first. This takes linear time.
+pub fn Forest.split_into(self, count: Int) -> Groups fails ImpossibleCount {
+  if not @tree_count() <= count <= @item_count {
+    fail ImpossibleCount { count, fewest: @tree_count(), most: @item_count }
+  }
+
+  groups.by_leader(@trees.leaders(@item_count - count))
+}

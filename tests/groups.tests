@@ -1,4 +1,4 @@
-import spanning { BadThreshold, Edge, Forest, Goal }
+import spanning { BadThreshold, Edge, Forest, Goal, ImpossibleCount }
 import ./model { Cloud, Graph, Sketch }
 
 fn sample(goal: Goal) -> Forest<Int> {
@@ -46,4 +46,39 @@ test "so they are for items with distances" (cloud: Cloud, goal: Goal) {
     spanning.of_distances(cloud.points, model.blocks_apart, goal),
     goal,
   )
+}
+
+test "a count that falls inside a tie cuts the later edge" {
+  expect sample(:minimum).split_into(3).members == [[0, 4], [1, 3], [2]]
+}
+
+test "an impossible count is refused, with the range that's possible" {
+  count = each(Int.min_value(), -1, 0, 1, 6, Int.max_value())
+  expect sample(:minimum).split_into(count) fails ImpossibleCount { count, fewest: 2, most: 5 }
+}
+
+test "no items make no groups" {
+  forest = spanning.of_edges(0, List<Edge<Int>>())
+  expect forest.split_into(0).members.is_empty() and forest.groups_at(0).members.is_empty()
+  expect forest.split_into(1) fails ImpossibleCount { count: 1, fewest: 0, most: 0 }
+}
+
+fn check_counts(graph: Graph, forest: Forest<Int>, goal: Goal) {
+  merges = model.as_edges(model.kruskal(graph, goal))
+  for done in 0..=merges.size {
+    groups = forest.split_into(graph.item_count - done)
+    expect groups.members.size == graph.item_count - done
+    expect groups == model.groups(graph.item_count, merges[..done])
+  }
+
+  expect forest.split_into(graph.item_count - merges.size - 1) fails ImpossibleCount { .. }
+}
+
+test "a count gives what merging the closest groups would" (sketch: Sketch, goal: Goal) {
+  graph = sketch.graph()
+  check_counts(graph, spanning.of_edges(graph.item_count, graph.edges, goal), goal)
+}
+
+test "so it does for items with distances" (cloud: Cloud, goal: Goal) {
+  check_counts(cloud.graph(), spanning.of_distances(cloud.points, model.blocks_apart, goal), goal)
 }
