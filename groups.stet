@@ -7,11 +7,47 @@ pub data Groups {
   group_of: List<Size>,
 }
 
-// Puts together the items that have the same leader, which is itself an item.
+// Whether each of the items is in exactly one group, no group is empty, and both fields agree.
+pub spec fn Groups.divides(self, item_count: Int) -> Bool {
+  @group_of.size == item_count
+    and (every item, group in @group_of { group < @members.size and @members[group].has(item) })
+    and every group, items in @members {
+      items.size > 0
+        and (every item in items { item < item_count and @group_of[item] == group })
+        and every at in 1..items.size { items[at - 1] < items[at] }
+    }
+}
+
+// Puts together the items that have the same leader, which is an item that leads itself.
 pub fn by_leader(leaders: [Size]) -> Groups {
+  proved require every leader in leaders { leader < leaders.size and leaders[leader] == leader }
+  claim result.divides(leaders.size)
+  claim every a in 0..leaders.size {
+    every b in 0..leaders.size {
+      (result.group_of[a] == result.group_of[b]) == (leaders[a] == leaders[b])
+    }
+  }
+
+  claim result.members.size == range_list(0, leaders.size).count(item => leaders[item] == item)
+
   var members = List<List<Size>>(), group_of = List<Size>()
   var group_led_by = List<Size?>.filled(leaders.size, none)
   for item, leader in leaders {
+    invariant group_of.size == item and group_led_by.size == leaders.size
+    invariant every done, group in group_of { group < members.size and members[group].has(done) }
+    invariant every group, items in members {
+      items.size > 0
+        and (every member in items { member < item and group_of[member] == group })
+        and every at in 1..items.size { items[at - 1] < items[at] }
+    }
+
+    invariant every done, group in group_of { group_led_by[leaders[done]] == group }
+    invariant every head, led in group_led_by {
+      if led is some(group) { group < members.size and leaders[members[group][0]] == head }
+    }
+
+    invariant members.size == group_led_by.count(led => led is not none)
+
     if group_led_by[leader] is some(group) {
       group_of.push(group)
       members[group].push(item)

@@ -8,6 +8,9 @@ pub fn Edge.new(a: Int, b: Int, take weight: W) -> Edge<W> { Edge { a, b, weight
 // An edge that a forest kept. `index` is its position among the edges that were given.
 pub data Link<W: Owned> { index: Size, a: Size, b: Size, weight: W }
 
+// Whether a link is between these two items, either way round.
+pub fn Link.joins(self, x: Int, y: Int) -> Bool { (@a == x and @b == y) or (@a == y and @b == x) }
+
 // Whether lighter or heavier edges are better.
 pub type Goal = minimum | maximum
 

@@ -25,6 +25,10 @@ pub type Forest<W: Owned> {
   order: Order<W>,
   trees: Trees,
 }
+  where trees.positions.size == item_count and trees.stems.size == links.size,
+    every position, link in links {
+      link.joins(trees.stems[position].item, trees.stems[position].parent)
+    }
 
 // Each case holds the index of the first edge that was refused.
 pub type BadEdge = unknown_end(Size) | unordered_weight(Size)
@@ -58,6 +62,12 @@ pub fn of_edges_with<W: Owned + Copy>(
   take is_at_most: fn(W, W) -> Bool,
   goal: Goal = :minimum,
 ) -> Forest<W> fails BadEdge {
+  claim fails == edges.any(edge => {
+    not (0 <= edge.a < item_count
+      and 0 <= edge.b < item_count
+      and is_at_most(edge.weight, edge.weight))
+  })
+
   order = Order { is_at_most, goal }
   for index, Edge { a, b, weight } in edges {
     if not (0 <= a < item_count and 0 <= b < item_count) { fail :unknown_end(index) }
@@ -151,9 +161,21 @@ BadThreshold is Shown {
 // Returns the connected parts of the original graph once every edge that's worse than the threshold
 // is removed. One that ties with it stays. This takes linear time.
 pub fn Forest.groups_at(self, threshold: W) -> Groups fails BadThreshold {
+  claim fails == not @order.can_rank(threshold)
+  claim if succeeds { result.divides(@item_count) }
+
+  // The condition holds for any total order, since the links are sorted.
+  claim if succeeds
+      and @links.is_partitioned(link => not @order.is_better(threshold, link.weight)) {
+    every link in @links {
+      (result.group_of[link.a] != result.group_of[link.b])
+        == @order.is_better(threshold, link.weight)
+    }
+  }
+
   if not @order.can_rank(threshold) { fail BadThreshold {} }
   kept = @links.partition_point(link => not @order.is_better(threshold, link.weight))
-  groups.by_leader(@trees.leaders(kept))
+  @groups_joined_by(kept)
 }
 
 // The counts that are possible are `fewest..=most`, from one group for each tree to one for each
@@ -169,9 +191,28 @@ ImpossibleCount is Shown {
 // Returns exactly `count` groups, by cutting the forest's worst links. Of those that tie, the later
 // edge is cut first. This takes linear time.
 pub fn Forest.split_into(self, count: Int) -> Groups fails ImpossibleCount {
+  claim fails == (count < @item_count - @links.size or count > @item_count)
+  claim if succeeds { result.divides(@item_count) and result.members.size == count }
+  claim if succeeds {
+    every position, link in @links {
+      (result.group_of[link.a] == result.group_of[link.b]) == (position < @item_count - count)
+    }
+  }
+
   if not @tree_count() <= count <= @item_count {
     fail ImpossibleCount { count, fewest: @tree_count(), most: @item_count }
   }
 
-  groups.by_leader(@trees.leaders(@item_count - count))
+  @groups_joined_by(@item_count - count)
+}
+
+// The groups that the first `kept` links make.
+fn Forest.groups_joined_by(self, kept: Size) -> Groups {
+  proved require kept <= @links.size
+  claim result.divides(@item_count) and result.members.size == @item_count - kept
+  claim every position, link in @links {
+    (result.group_of[link.a] == result.group_of[link.b]) == (position < kept)
+  }
+
+  groups.by_leader(@trees.leaders(kept))
 }

@@ -4,34 +4,116 @@ import ./links { Link }
 // One step of Prim's algorithm. `link` brought `item` into a tree, after `turn` other steps.
 pub data Branch<W: Owned> { item: Size, turn: Size, link: Link<W> }
 
-// An item's way to its parent, by the link at this position among the forest's.
-type Stem { parent: Size, position: Size, turn: Size }
+// A link, seen as an item's way to its parent.
+pub data Stem { item: Size, parent: Size, turn: Size }
 
-// A root has no stem. `arrivals` has all the other items, in the order of their turns.
-pub type Trees { stems: List<Stem?>, arrivals: List<Size> }
+// A position is a link's place among the forest's links. The clauses are checked once, in linear
+// time, so that paths and groups can rely on them without a proof of Prim's algorithm.
+pub type Trees {
+  // One for each link.
+  pub readonly stems: List<Stem>,
+  // For each item, the position of its stem. A root has none.
+  pub readonly positions: List<Size?>,
+  // For each turn, the position of the stem that grew then.
+  arrivals: List<Size>,
+}
+  where stems.size <= positions.size,
+    every item, found in positions {
+      if found is some(position) { position < stems.size and stems[position].item == item }
+    },
+    every turn, position in arrivals { position < stems.size and stems[position].turn == turn },
+    every position, stem in stems {
+      stem.item < positions.size
+        and positions[stem.item] == position
+        and stem.turn < arrivals.size
+        and arrivals[stem.turn] == position
+        and stem.parent < positions.size
+        // A parent joins before its children, so there's no cycle.
+        and if positions[stem.parent] is some(above) { stems[above].turn < stem.turn }
+    }
 
 // The branches must be in the order of the forest's links.
 pub fn Trees.new<W: Owned>(item_count: Size, branches: [Branch<W>]) -> Trees {
-  var stems = List<Stem?>.filled(item_count, none), arrivals = List<Size>.filled(branches.size, 0)
-  for position, Branch { item, turn, link } in branches {
-    stems[item] = Stem { parent: if link.a == item { link.b } else { link.a }, position, turn }
-    arrivals[turn] = item
+  var positions = List<Size?>.filled(item_count, none)
+  var arrivals = List<Size>.filled(branches.size, 0)
+  for position, branch in branches {
+    positions[branch.item] = position
+    arrivals[branch.turn] = position
   }
 
-  Trees { stems, arrivals }
+  stems = branches.map(Branch { item, turn, link } => {
+    Stem { item, parent: if link.a == item { link.b } else { link.a }, turn }
+  })
+
+  Trees { stems, positions, arrivals }
 }
 
-// An item's turn is always later than its parent's.
-fn Trees.turn(self, item: Size) -> Int { @stems[item]?.turn else -1 }
+fn Trees.turn(self, item: Size) -> Int {
+  if @positions[item] is some(position) { @stems[position].turn } else { -1 }
+}
 
-// For each item, the highest one that it can climb to by the forest's first `kept` links.
+// The highest item that this one can climb to by the forest's first `kept` links.
+pub spec fn Trees.leader(self, item: Int, kept: Int) -> Int {
+  require 0 <= item < @positions.size
+  claim 0 <= result < @positions.size and @leads(result, kept)
+  claim @turn(result) <= @turn(item)
+  decreases @turn(item) + 1
+
+  if @positions[item] is some(position) and position < kept {
+    @leader(@stems[position].parent, kept)
+  } else {
+    item
+  }
+}
+
+spec fn Trees.leads(self, item: Int, kept: Int) -> Bool {
+  not (@positions[item] is some(position) and position < kept)
+}
+
+// Returns each item's leader.
 pub fn Trees.leaders(self, kept: Size) -> List<Size> {
-  var leaders = List<Size>.filled_by(@stems.size, item => item)
-  for item in @arrivals {
-    if @stems[item] is some(stem) and stem.position < kept { leaders[item] = leaders[stem.parent] }
+  proved require kept <= @stems.size
+  claim result.size == @positions.size
+  claim every item, leader in result { leader == @leader(item, kept) }
+  claim every leader in result { leader < result.size and result[leader] == leader }
+  claim every position, stem in @stems {
+    (result[stem.item] == result[stem.parent]) == (position < kept)
+  }
+
+  claim range_list(0, result.size).count(item => result[item] == item) == result.size - kept by {
+    each_link_takes_one_leader(self, kept)
+    count_same(range_list(0, result.size), item => result[item] == item, item => @leads(item, kept))
+  }
+
+  var leaders = List<Size>.filled_by(@positions.size, item => item)
+  for turn, position in @arrivals {
+    invariant leaders.size == @positions.size
+    invariant every item, leader in leaders {
+      leader == if @turn(item) < turn { @leader(item, kept) } else { item }
+    }
+
+    if position < kept {
+      leaders[@stems[position].item] = leaders[@stems[position].parent]
+    }
   }
 
   leaders
+}
+
+proof fn each_link_takes_one_leader(trees: Trees, kept: Int) {
+  require 0 <= kept <= trees.stems.size
+  claim range_list(0, trees.positions.size).count(item => trees.leads(item, kept))
+    == trees.positions.size - kept
+
+  if kept > 0 {
+    each_link_takes_one_leader(trees, kept - 1)
+    count_differs_at(
+      range_list(0, trees.positions.size),
+      trees.stems[kept - 1].item,
+      item => trees.leads(item, kept),
+      item => trees.leads(item, kept - 1),
+    )
+  }
 }
 
 // The items along a path, and the position of the link between each and the next.
@@ -45,9 +127,13 @@ pub fn Trees.walk(self, start: Size, end: Size) -> Walk? {
   // The item that joined later can't be above the other, so it's the one to climb.
   while a != b {
     if @turn(a) >= @turn(b) {
-      a = front.climb(try @stems[a])
+      position = try @positions[a]
+      a = @stems[position].parent
+      front.step(position, a)
     } else {
-      b = back.climb(try @stems[b])
+      position = try @positions[b]
+      b = @stems[position].parent
+      back.step(position, b)
     }
   }
 
@@ -57,9 +143,7 @@ pub fn Trees.walk(self, start: Size, end: Size) -> Walk? {
   }
 }
 
-// Goes on to the stem's parent, and returns it.
-fn Walk.climb(edit self, stem: Stem) -> Size {
-  @items.push(stem.parent)
-  @positions.push(stem.position)
-  stem.parent
+fn Walk.step(edit self, position: Size, item: Size) {
+  @positions.push(position)
+  @items.push(item)
 }
