@@ -138,9 +138,15 @@ UnknownItem is Shown {
 // to the depth of the two trees.
 pub fn Forest.bottleneck_path<W: Owned + Copy>(self, start: Int, end: Int) -> BottleneckPath<W>?
     fails UnknownItem {
-  for item in [start, end] {
-    if not 0 <= item < @item_count { fail UnknownItem { item } }
+  claim fails == not (0 <= start < @item_count and 0 <= end < @item_count)
+  claim if succeeds and result is some(path) { @has_path(path, start, end) }
+  claim if succeeds and result is some(path) { @names_its_worst(path) }
+  claim if succeeds and result is none {
+    every items: [Size] { not @leads_along(items, start, end) }
   }
+
+  if not 0 <= start < @item_count { fail UnknownItem { item: start } }
+  if not 0 <= end < @item_count { fail UnknownItem { item: end } }
 
   walk = try @trees.walk(start, end)
   BottleneckPath {
@@ -215,4 +221,48 @@ fn Forest.groups_joined_by(self, kept: Size) -> Groups {
   }
 
   groups.by_leader(@trees.leaders(kept))
+}
+
+// The claims above are written in terms of these definitions, which are never compiled.
+
+// Whether a path goes from start to end, by the forest's own links.
+pub spec fn Forest.has_path(self, path: BottleneckPath<W>, start: Int, end: Int) -> Bool {
+  path.items.first() == start
+    and path.items.last() == end
+    and path.links.size == path.items.size - 1
+    and every at, link in path.links {
+      link.joins(path.items[at], path.items[at + 1])
+        and any kept in @links { identical(kept, link) }
+    }
+}
+
+// Whether a path's `worst` is the one of its links that comes last among the forest's.
+pub spec fn Forest.names_its_worst(self, path: BottleneckPath<W>) -> Bool {
+  worst = path.worst else return path.links.is_empty()
+  (any link in path.links { identical(link, worst) }) and any last in 0..@links.size {
+    identical(@links[last], worst) and every link in path.links {
+      any at in 0..=last { identical(@links[at], link) }
+    }
+  }
+}
+
+// Whether these items go from start to end, with a link between each and the next.
+pub spec fn Forest.leads_along(self, items: [Size], start: Int, end: Int) -> Bool {
+  items.first() == start and items.last() == end and every at in 1..items.size {
+    any link in @links { link.joins(items[at - 1], items[at]) }
+  }
+}
+
+proof fn links_stay_in_one_tree<W: Owned>(forest: Forest<W>, items: [Size], start: Int, end: Int) {
+  about forest.leads_along(items, start, end)
+
+  require 0 <= start < forest.item_count and 0 <= end < forest.item_count
+
+  claim if forest.leads_along(items, start, end) {
+    forest.trees.root(start) == forest.trees.root(end)
+  }
+
+  if items.size > 1 and forest.leads_along(items, start, end) {
+    links_stay_in_one_tree(forest, items[..items.size - 1], start, items[items.size - 2])
+  }
 }

@@ -119,13 +119,43 @@ proof fn each_link_takes_one_leader(trees: Trees, kept: Int) {
 // The items along a path, and the position of the link between each and the next.
 pub data Walk { items: List<Size>, positions: List<Size> }
 
+// Whether a walk goes from start to end, along stems.
+pub spec fn Trees.has_walk(self, walk: Walk, start: Int, end: Int) -> Bool {
+  walk.items.size == walk.positions.size + 1
+    and walk.items[0] == start
+    and walk.items[walk.positions.size] == end
+    and every at, position in walk.positions {
+      position < @stems.size and @stems[position].joins(walk.items[at], walk.items[at + 1])
+    }
+}
+
+pub spec fn Stem.joins(self, x: Int, y: Int) -> Bool {
+  (@item == x and @parent == y) or (@item == y and @parent == x)
+}
+
+pub spec fn Trees.root(self, item: Int) -> Int {
+  require 0 <= item < @positions.size
+
+  @leader(item, @stems.size)
+}
+
 // Returns the only path between two items, or none if they're in different trees.
 pub fn Trees.walk(self, start: Size, end: Size) -> Walk? {
+  proved require start < @positions.size and end < @positions.size
+  claim (result is not none) == (@root(start) == @root(end))
+  claim if result is some(walk) { @has_walk(walk, start, end) }
+  claim terminates
+
   var front = Walk { items: [start], positions: [] }, back = Walk { items: [end], positions: [] }
   var a = start, b = end
 
   // The item that joined later can't be above the other, so it's the one to climb.
   while a != b {
+    invariant a < @positions.size and b < @positions.size
+    invariant @root(a) == @root(start) and @root(b) == @root(end)
+    invariant @has_walk(front, start, a) and @has_walk(back, end, b)
+    decreases @turn(a) + @turn(b) + 2
+
     if @turn(a) >= @turn(b) {
       position = try @positions[a]
       a = @stems[position].parent
