@@ -21,6 +21,8 @@ pub fn grow<T, W: Owned + Copy, E>(
   distance: fn(T, T) -> W fails E,
   order: Order<W>,
 ) -> List<Branch<W>> fails BadDistance | E {
+  claim if succeeds { result.size == max(items.size - 1, 0) }
+
   var offers = List<Offer<W>>(), branches = List<Branch<W>>()
   for item in 1..items.size {
     offers.push(Offer { item, link: measure(items, 0, item, distance, order) })
@@ -43,6 +45,9 @@ pub fn grow<T, W: Owned + Copy, E>(
 }
 
 fn find_best<W: Owned>(offers: [Offer<W>], order: Order<W>) -> Size {
+  require not offers.is_empty()
+  claim result < offers.size
+
   var best: Size = 0
   for at in 1..offers.size {
     if order.precedes(offers[at].link, offers[best].link) { best = at }
@@ -58,6 +63,8 @@ inline fn measure<T, W: Owned, E>(
   distance: fn(T, T) -> W fails E,
   order: Order<W>,
 ) -> Link<W> fails BadDistance | E {
+  require a < b < items.size
+
   weight = distance(items[a], items[b])
   if not order.can_rank(weight) { fail BadDistance { a, b } }
   Link { index: pair_index(items.size, a, b), a, b, weight }

@@ -11,6 +11,14 @@ pub data Link<W: Owned> { index: Size, a: Size, b: Size, weight: W }
 // Whether a link is between these two items, either way round.
 pub fn Link.joins(self, x: Int, y: Int) -> Bool { (@a == x and @b == y) or (@a == y and @b == x) }
 
+// Whether a link is the edge that its index names.
+pub spec fn Link.is_from(self, edges: [Edge<W>]) -> Bool {
+  @index < edges.size
+    and edges[@index].a == @a
+    and edges[@index].b == @b
+    and identical(edges[@index].weight, @weight)
+}
+
 // Whether lighter or heavier edges are better.
 pub type Goal = minimum | maximum
 

@@ -68,6 +68,10 @@ pub fn of_edges_with<W: Owned + Copy>(
       and is_at_most(edge.weight, edge.weight))
   })
 
+  claim if succeeds {
+    result.item_count == item_count and every link in result.links { link.is_from(edges) }
+  }
+
   order = Order { is_at_most, goal }
   for index, Edge { a, b, weight } in edges {
     if not (0 <= a < item_count and 0 <= b < item_count) { fail :unknown_end(index) }
@@ -96,6 +100,10 @@ pub fn of_distances_with<T, W: Owned + Copy, E>(
   take is_at_most: fn(W, W) -> Bool,
   goal: Goal = :minimum,
 ) -> Forest<W> fails BadDistance | E {
+  claim if succeeds {
+    result.item_count == items.size and result.tree_count() == min(items.size, 1)
+  }
+
   order = Order { is_at_most, goal }
   assemble(items.size, dense.grow(items, distance, order), order)
 }

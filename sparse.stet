@@ -41,6 +41,9 @@ pub fn grow<W: Owned + Copy>(
   edges: [Edge<W>],
   order: Order<W>,
 ) -> List<Branch<W>> {
+  claim every branch in result { branch.link.is_from(edges) }
+  claim terminates
+
   var ranked = List.filled_by(edges.size, index => {
     Edge { a, b, weight } = edges[index]
     Link { index, a, b, weight }
@@ -56,6 +59,8 @@ pub fn grow<W: Owned + Copy>(
   for root in 0..item_count {
     var newest: Size = root
     while not has_joined[newest] {
+      decreases has_joined.count(joined => not joined)
+
       has_joined[newest] = true
       for rank in adjacency.around(newest) { frontier.toggle(rank) }
       best = frontier.lowest() else break
