@@ -87,7 +87,6 @@ pub fn Trees.leaders(self, kept: Size) -> List<Size> {
 
   var leaders = List<Size>.filled_by(@positions.size, item => item)
   for turn, position in @arrivals {
-    invariant leaders.size == @positions.size
     invariant every item, leader in leaders {
       leader == if @turn(item) < turn { @leader(item, kept) } else { item }
     }
@@ -151,7 +150,6 @@ pub fn Trees.walk(self, start: Size, end: Size) -> Walk? {
 
   // The item that joined later can't be above the other, so it's the one to climb.
   while a != b {
-    invariant a < @positions.size and b < @positions.size
     invariant @root(a) == @root(start) and @root(b) == @root(end)
     invariant @has_walk(front, start, a) and @has_walk(back, end, b)
     decreases @turn(a) + @turn(b) + 2
