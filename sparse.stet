@@ -35,12 +35,13 @@ fn Adjacency.around(self, item: Size) -> [Size] { @ranks[@starts[item]..@starts[
 // A Branch whose link is known by its rank.
 type Choice { rank: Size, item: Size, turn: Size }
 
-// Returns the forest's branches, best first. Every edge's ends must be items.
+// Returns the forest's branches, best first.
 pub fn grow<W: Owned + Copy>(
   item_count: Size,
   edges: [Edge<W>],
   order: Order<W>,
 ) -> List<Branch<W>> {
+  proved require every edge in edges { 0 <= edge.a < item_count and 0 <= edge.b < item_count }
   claim every branch in result { branch.link.is_from(edges) }
   claim terminates
 

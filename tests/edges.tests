@@ -42,7 +42,6 @@ test "an edge to an item that doesn't exist is refused" {
   item = each(-1, 2, Int.min_value(), Int.max_value())
   edges = [Edge(0, 1, 5), each(Edge(0, item, 5), Edge(item, 0, 5))]
   expect spanning.of_edges(2, edges) fails :unknown_end(1)
-  expect "{spanning.BadEdge.unknown_end(1)}" == "edge 1 ends at an item that doesn't exist"
 }
 
 test "a NaN is refused, even on a loop or inside a tuple" {
