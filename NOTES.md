@@ -1,6 +1,11 @@
 # Notes
 
 ## Open questions about the spec
+- **How close to a sort is "about as much as sorting"?** An edge list takes one sort and then close
+  to linear time, so it grows as a sort does. But it takes about twice as long with ten edges for
+  each item, 4 times on a large grid, and 8 to 10 times with millions of items and one random edge
+  for each. There, half the time goes to Prim's steps waiting for memory, one after another. If that's
+  too far from a sort, Kruskal's algorithm gives the same links, but the spec names Prim's.
 - **Which pair of items is "earlier"?** Pairs are taken in dictionary order: (0, 1), (0, 2), …,
   (1, 2), (1, 3) and so on. The other reading, (0, 1), (0, 2), (1, 2), (0, 3), wasn't chosen.
 - **Is an edge exactly at the threshold kept?** Yes, since the spec removes only "worse" edges.

@@ -1,0 +1,87 @@
+// Checks each call's time against a yardstick that's timed in the same run: a sort of the edges, or
+// a bare loop over the pairs. It uses CPU time, and the best of a few tries, so that other work on
+// the machine matters little. Each limit is two to three times what was measured.
+import random
+import spanning { Edge }
+import unix { Process }
+
+data TooSlow { what: Text, ratio: F64, limit: F64 }
+
+fn cpu_micros() -> Int {
+  :ok(user, system, _) = Process.resource_usage() else panic("the CPU time can't be read")
+  user + system
+}
+
+// Each of the two returns a number, which is printed so that the compiler can't drop its work.
+fn compare<E>(what: Str, limit: F64, yardstick: fn() -> Int, work: fn() -> Int fails E) {
+  var best = F64.infinity(), checksum = 0
+  for _ in 0..3 {
+    start = cpu_micros()
+    checksum +%= yardstick()
+    middle = cpu_micros()
+    checksum +%= work()
+    best = min(best, F64(cpu_micros() - middle) / F64(middle - start))
+  }
+
+  Console.print("{what}: {best.to_fixed(1)} times, of at most {limit} (checksum {checksum})")
+  if best > limit { fail TooSlow { what, ratio: best, limit } }
+}
+
+fn check_edges(shape: Str, limit: F64, item_count: Size, edges: [Edge<F64>]) {
+  compare(
+    shape,
+    limit,
+    () => {
+      var sorted = copy edges
+      sorted.sort_with((x, y) => x.weight < y.weight)
+      sorted[0].a
+    },
+    () => spanning.of_edges(item_count, edges).links.size,
+  )
+}
+
+fn check_random(edit rng: random.Rng, limit: F64, item_count: Size, edge_count: Size) {
+  edges = List.filled_by(edge_count, _ => {
+    Edge<F64>(rng.below(item_count), rng.below(item_count), rng.float())
+  })
+
+  check_edges("{item_count} items and {edge_count} edges", limit, item_count, edges)
+}
+
+fn grid_edges(edit rng: random.Rng, side: Size) -> List<Edge<F64>> {
+  var edges = List<Edge<F64>>()
+  for item in 0..side * side {
+    if item % side > 0 { edges.push(Edge(item - 1, item, rng.float())) }
+    if item >= side { edges.push(Edge(item - side, item, rng.float())) }
+  }
+
+  edges
+}
+
+fn gap(p: (F64, F64), q: (F64, F64)) -> F64 { ((p.0 - q.0).powi(2) + (p.1 - q.1).powi(2)).sqrt() }
+
+fn check_distances(edit rng: random.Rng, limit: F64, item_count: Size) {
+  points = List.filled_by(item_count, _ => (rng.float(), rng.float()))
+  compare(
+    "{item_count} points",
+    limit,
+    () => {
+      var total = 0.0
+      for at, p in points {
+        for q in points[..at] { total += gap(p, q) }
+      }
+
+      Int(total > 1.0)
+    },
+    () => spanning.of_distances(points, gap).links.size,
+  )
+}
+
+fn main() {
+  var rng = random.new(1)
+  check_random(edit rng, 4.0, 2000, 2_000_000)
+  check_random(edit rng, 6.0, 100_000, 1_000_000)
+  check_edges("a grid of 1,000 by 1,000", 9.0, 1_000_000, grid_edges(edit rng, 1000))
+  check_random(edit rng, 20.0, 2_000_000, 2_000_000)
+  check_distances(edit rng, 10.0, 10_000)
+}
