@@ -5,9 +5,13 @@
 
 pub module
 
+part proofs/forest
+
 import ./dense
 import ./groups
 import ./links { Order }
+import ./meaning { are_best, can_rank_all, connects, has_no_cycle, is_total, numbered }
+import ./proofs/parts
 import ./sparse
 import ./trees { Branch, Trees }
 
@@ -71,6 +75,9 @@ pub fn of_edges_with<W: Owned + Copy>(
   claim if succeeds {
     result.item_count == item_count and every link in result.links { link.is_from(edges) }
   }
+
+  claim if succeeds { identical(result.order, Order { is_at_most, goal }) }
+  claim if succeeds and is_total(Order { is_at_most, goal }) { result.is_best_for(numbered(edges)) }
 
   order = Order { is_at_most, goal }
   for index, Edge { a, b, weight } in edges {
@@ -233,6 +240,18 @@ fn Forest.groups_joined_by(self, kept: Size) -> Groups {
 
 // The claims above are written in terms of these definitions, which are never compiled.
 
+// Whether this is the best forest for a graph.
+pub spec fn Forest.is_best_for(self, graph: [Link<W>]) -> Bool {
+  claim if result { has_no_cycle(@links) } by { forest_has_no_cycle(self) }
+
+  is_total(@order)
+    and can_rank_all(@order, graph)
+    and (every at, edge in graph {
+      edge.index == at and edge.a < @item_count and edge.b < @item_count
+    })
+    and are_best(@order, @links, graph)
+}
+
 // Whether a path goes from start to end, by the forest's own links.
 pub spec fn Forest.has_path(self, path: BottleneckPath<W>, start: Int, end: Int) -> Bool {
   path.items.first() == start
@@ -258,19 +277,5 @@ pub spec fn Forest.names_its_worst(self, path: BottleneckPath<W>) -> Bool {
 pub spec fn Forest.leads_along(self, items: [Size], start: Int, end: Int) -> Bool {
   items.first() == start and items.last() == end and every at in 1..items.size {
     any link in @links { link.joins(items[at - 1], items[at]) }
-  }
-}
-
-proof fn links_stay_in_one_tree<W: Owned>(forest: Forest<W>, items: [Size], start: Int, end: Int) {
-  about forest.leads_along(items, start, end)
-
-  require 0 <= start < forest.item_count and 0 <= end < forest.item_count
-
-  claim if forest.leads_along(items, start, end) {
-    forest.trees.root(start) == forest.trees.root(end)
-  }
-
-  if items.size > 1 and forest.leads_along(items, start, end) {
-    links_stay_in_one_tree(forest, items[..items.size - 1], start, items[items.size - 2])
   }
 }

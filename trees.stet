@@ -48,7 +48,8 @@ pub fn Trees.new<W: Owned>(item_count: Size, branches: [Branch<W>]) -> Trees {
   Trees { stems, positions, arrivals }
 }
 
-fn Trees.turn(self, item: Size) -> Int {
+// When an item joined its tree. A root comes before all the others.
+pub fn Trees.turn(self, item: Size) -> Int {
   if @positions[item] is some(position) { @stems[position].turn } else { -1 }
 }
 

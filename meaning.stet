@@ -1,0 +1,98 @@
+// The words in which the package's claims are written. None of this is compiled, and each is meant
+// to be plainly right, since a claim says no more than its words do.
+//
+// A graph is a list of Links, so that each edge carries the index that breaks its ties.
+import ./links { Edge, Link, Order }
+
+// The lowest item that the links connect this one to. Each link merges the parts of its two ends.
+pub spec fn part_of<W: Owned>(links: [Link<W>], item: Int) -> Int {
+  claim result <= item and (result >= 0 or result == item)
+
+  last = links.last() else return item
+  earlier = links[..links.size - 1]
+  part = part_of(earlier, item)
+  a = part_of(earlier, last.a)
+  b = part_of(earlier, last.b)
+  if part == max(a, b) { min(a, b) } else { part }
+}
+
+pub spec fn connects<W: Owned>(links: [Link<W>], x: Int, y: Int) -> Bool {
+  part_of(links, x) == part_of(links, y)
+}
+
+// Whether the links connect everything that the others do.
+pub spec fn spans<W: Owned>(links: [Link<W>], others: [Link<W>]) -> Bool {
+  every other in others { connects(links, other.a, other.b) }
+}
+
+// Whether no link is between items that the links before it already connect.
+pub spec fn has_no_cycle<W: Owned>(links: [Link<W>]) -> Bool {
+  every at, link in links { not connects(links[..at], link.a, link.b) }
+}
+
+// Whether each of these is one of the links.
+pub spec fn are_among<W: Owned>(these: [Link<W>], links: [Link<W>]) -> Bool {
+  every one in these {
+    any link in links { identical(link, one) }
+  }
+}
+
+// The graph that some edges make.
+pub spec fn numbered<W: Owned + Copy>(edges: [Edge<W>]) -> [Link<W>] {
+  require edges.size <= Size.largest()
+  require every edge in edges {
+    0 <= edge.a <= Size.largest() and 0 <= edge.b <= Size.largest()
+  }
+
+  claim result.size == edges.size
+    and every at, link in result { link.index == at and link.is_from(edges) }
+
+  last = edges.last() else return []
+  index = edges.size - 1
+  numbered(edges[..index]) + [Link { index, a: last.a, b: last.b, weight: last.weight }]
+}
+
+// Whether the caller kept their promise, that `is_at_most` acts as `<=` does on every weight that
+// isn't refused.
+pub spec fn is_total<W: Owned>(order: Order<W>) -> Bool {
+  opaque
+
+  every x: W {
+    every y: W {
+      every z: W { is_total_on(order, x, y, z) }
+    }
+  }
+}
+
+pub spec fn is_total_on<W: Owned>(order: Order<W>, x: W, y: W, z: W) -> Bool {
+  if order.is_at_most(x, x) and order.is_at_most(y, y) and order.is_at_most(z, z) {
+    (order.is_at_most(x, y) or order.is_at_most(y, x))
+      and if order.is_at_most(x, y) and order.is_at_most(y, z) { order.is_at_most(x, z) }
+  }
+}
+
+pub spec fn can_rank_all<W: Owned>(order: Order<W>, links: [Link<W>]) -> Bool {
+  every link in links { order.can_rank(link.weight) }
+}
+
+pub spec fn is_ascending<W: Owned>(order: Order<W>, links: [Link<W>]) -> Bool {
+  links.strictly_sorted((x, y) => order.precedes(x, y))
+}
+
+// The links that an edge doesn't precede.
+pub spec fn up_to<W: Owned>(order: Order<W>, links: [Link<W>], edge: Link<W>) -> [Link<W>] {
+  links.filter(link => not order.precedes(edge, link))
+}
+
+// Whether the links can do without an edge, since they connect its ends by nothing that it
+// precedes.
+pub spec fn covers<W: Owned>(order: Order<W>, links: [Link<W>], edge: Link<W>) -> Bool {
+  connects(up_to(order, links, edge), edge.a, edge.b)
+}
+
+// Whether the links are edges of the graph, best first, and no edge could improve on them.
+pub spec fn are_best<W: Owned>(order: Order<W>, links: [Link<W>], graph: [Link<W>]) -> Bool {
+  are_among(links, graph)
+    and is_ascending(order, links)
+    and every edge in graph { covers(order, links, edge) }
+}

@@ -1,0 +1,60 @@
+// Lemmas that tie the shape of a forest's trees to what its links connect.
+part of spanning
+
+proof fn links_stay_in_one_tree<W: Owned>(forest: Forest<W>, items: [Size], start: Int, end: Int) {
+  about forest.leads_along(items, start, end)
+
+  require 0 <= start < forest.item_count and 0 <= end < forest.item_count
+
+  claim if forest.leads_along(items, start, end) {
+    forest.trees.root(start) == forest.trees.root(end)
+  }
+
+  if items.size > 1 and forest.leads_along(items, start, end) {
+    links_stay_in_one_tree(forest, items[..items.size - 1], start, items[items.size - 2])
+  }
+}
+
+// The first `kept` links connect two items exactly when those have the same leader.
+proof fn leaders_are_parts<W: Owned>(forest: Forest<W>, kept: Int) {
+  require 0 <= kept <= forest.links.size
+  claim every x in 0..forest.item_count {
+    every y in 0..forest.item_count {
+      connects(forest.links[..kept], x, y)
+        == (forest.trees.leader(x, kept) == forest.trees.leader(y, kept))
+    }
+  } by {
+    connected_to_leader(forest, kept, x)
+    connected_to_leader(forest, kept, y)
+    parts.labels_spread(forest.links[..kept], item => leader_of(forest, item, kept), x)
+    parts.labels_spread(forest.links[..kept], item => leader_of(forest, item, kept), y)
+  }
+}
+
+spec fn leader_of<W: Owned>(forest: Forest<W>, item: Int, kept: Int) -> Int {
+  if 0 <= item < forest.item_count { forest.trees.leader(item, kept) } else { item }
+}
+
+proof fn connected_to_leader<W: Owned>(forest: Forest<W>, kept: Int, item: Int) {
+  require 0 <= kept <= forest.links.size, 0 <= item < forest.item_count
+  decreases forest.trees.turn(item) + 1
+  claim connects(forest.links[..kept], item, forest.trees.leader(item, kept))
+
+  if forest.trees.positions[item] is some(position) and position < kept {
+    connected_to_leader(forest, kept, forest.trees.stems[position].parent)
+    parts.links_connect_their_ends(forest.links[..kept])
+    prove connects(
+      forest.links[..kept],
+      forest.links[..kept][position].a,
+      forest.links[..kept][position].b,
+    )
+  }
+}
+
+proof fn forest_has_no_cycle<W: Owned>(forest: Forest<W>) {
+  claim has_no_cycle(forest.links)
+
+  prove every at, link in forest.links { not connects(forest.links[..at], link.a, link.b) } by {
+    leaders_are_parts(forest, at)
+  }
+}

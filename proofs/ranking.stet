@@ -1,0 +1,77 @@
+// Lemmas about the order of weights and of links.
+import ../links { Link, Order }
+import ../meaning { are_among, can_rank_all, covers, is_ascending, is_total, is_total_on, up_to }
+import ./parts
+
+pub proof fn weights_are_ordered<W: Owned>(order: Order<W>, x: W, y: W, z: W) {
+  require is_total(order), order.can_rank(x), order.can_rank(y), order.can_rank(z)
+  claim not (order.is_better(x, y) and order.is_better(y, x))
+  claim if order.is_better(x, z) { order.is_better(x, y) or order.is_better(y, z) }
+
+  unfold is_total(order)
+  prove is_total_on(order, x, y, z) and is_total_on(order, z, y, x)
+}
+
+pub proof fn links_are_ordered<W: Owned>(order: Order<W>, x: Link<W>, y: Link<W>, z: Link<W>) {
+  require is_total(order),
+    order.can_rank(x.weight),
+    order.can_rank(y.weight),
+    order.can_rank(z.weight)
+  claim not (order.precedes(x, y) and order.precedes(y, x))
+  claim x.index == y.index or order.precedes(x, y) or order.precedes(y, x)
+  claim if order.precedes(x, z) { order.precedes(x, y) or order.precedes(y, z) }
+
+  weights_are_ordered(order, x.weight, y.weight, z.weight)
+  weights_are_ordered(order, y.weight, z.weight, x.weight)
+  weights_are_ordered(order, z.weight, x.weight, y.weight)
+  weights_are_ordered(order, x.weight, z.weight, y.weight)
+  weights_are_ordered(order, y.weight, x.weight, z.weight)
+}
+
+// A stable sort by weight puts a graph's edges in the order of `precedes`.
+pub proof fn stable_sort_ascends<W: Owned>(order: Order<W>, sorted: [Link<W>], graph: [Link<W>]) {
+  require is_total(order), can_rank_all(order, graph), every at, edge in graph { edge.index == at }
+  require sorted.sorted((x, y) => order.is_better(x.weight, y.weight))
+  require keeps_ties(sorted, graph, (x, y) => order.is_better(x.weight, y.weight))
+  claim is_ascending(order, sorted)
+
+  prove every late in 0..sorted.size {
+    every early in 0..late {
+      order.precedes(sorted[early], sorted[late])
+        and not order.precedes(sorted[late], sorted[early])
+    }
+  } by {
+    tied_items_kept_order(sorted, graph, early, late, (x, y) => order.is_better(x.weight, y.weight))
+  }
+}
+
+// The order of the links doesn't matter to what they cover.
+pub proof fn more_links_cover_more<W: Owned>(
+  order: Order<W>,
+  fewer: [Link<W>],
+  more: [Link<W>],
+  edge: Link<W>,
+) {
+  require are_among(fewer, more), covers(order, fewer, edge)
+  claim covers(order, more, edge)
+
+  parts.more_links_connect_more(up_to(order, fewer, edge), up_to(order, more, edge))
+}
+
+pub proof fn can_be_sorted<W: Owned>(order: Order<W>, graph: [Link<W>]) {
+  require is_total(order), can_rank_all(order, graph)
+  claim is_strict_weak_order(graph, (x, y) => order.is_better(x.weight, y.weight))
+
+  prove every x in graph {
+    every y in graph {
+      every z in graph {
+        not (order.is_better(x.weight, y.weight) and order.is_better(y.weight, x.weight))
+          and if order.is_better(x.weight, z.weight) {
+            order.is_better(x.weight, y.weight) or order.is_better(y.weight, z.weight)
+          }
+      }
+    }
+  } by {
+    weights_are_ordered(order, x.weight, y.weight, z.weight)
+  }
+}
