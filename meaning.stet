@@ -96,3 +96,16 @@ pub spec fn are_best<W: Owned>(order: Order<W>, links: [Link<W>], graph: [Link<W
     and is_ascending(order, links)
     and every edge in graph { covers(order, links, edge) }
 }
+
+// Whether this is what stably sorting a graph's edges gives.
+pub spec fn is_stable_sort<W: Owned>(order: Order<W>, sorted: [Link<W>], graph: [Link<W>]) -> Bool {
+  sorted.sorted((x, y) => order.is_better(x.weight, y.weight))
+    and keeps_ties(sorted, graph, (x, y) => order.is_better(x.weight, y.weight))
+}
+
+// Goes through some edges in order, and keeps each one that closes no cycle.
+pub spec fn without_cycles<W: Owned>(edges: [Link<W>]) -> [Link<W>] {
+  last = edges.last() else return []
+  kept = without_cycles(edges[..edges.size - 1])
+  if connects(kept, last.a, last.b) { kept } else { kept + [last] }
+}

@@ -76,7 +76,7 @@ pub fn of_edges_with<W: Owned + Copy>(
     result.item_count == item_count and every link in result.links { link.is_from(edges) }
   }
 
-  claim if succeeds { identical(result.order, Order { is_at_most, goal }) }
+  claim if succeeds { identical(result.ordering(), Order { is_at_most, goal }) }
   claim if succeeds and is_total(Order { is_at_most, goal }) { result.is_best_for(numbered(edges)) }
 
   order = Order { is_at_most, goal }
@@ -240,7 +240,10 @@ fn Forest.groups_joined_by(self, kept: Size) -> Groups {
 
 // The claims above are written in terms of these definitions, which are never compiled.
 
-// Whether this is the best forest for a graph.
+// How the forest compares weights.
+internal spec fn Forest.ordering(self) -> Order<W> { @order }
+
+// Whether this is the best forest for a graph. proved.stet says what follows from that.
 pub spec fn Forest.is_best_for(self, graph: [Link<W>]) -> Bool {
   claim if result { has_no_cycle(@links) } by { forest_has_no_cycle(self) }
 

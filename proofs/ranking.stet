@@ -1,6 +1,8 @@
 // Lemmas about the order of weights and of links.
 import ../links { Link, Order }
-import ../meaning { are_among, can_rank_all, covers, is_ascending, is_total, is_total_on, up_to }
+import ../meaning {
+  are_among, can_rank_all, covers, is_ascending, is_stable_sort, is_total, is_total_on, up_to,
+}
 import ./parts
 
 pub proof fn weights_are_ordered<W: Owned>(order: Order<W>, x: W, y: W, z: W) {
@@ -31,8 +33,7 @@ pub proof fn links_are_ordered<W: Owned>(order: Order<W>, x: Link<W>, y: Link<W>
 // A stable sort by weight puts a graph's edges in the order of `precedes`.
 pub proof fn stable_sort_ascends<W: Owned>(order: Order<W>, sorted: [Link<W>], graph: [Link<W>]) {
   require is_total(order), can_rank_all(order, graph), every at, edge in graph { edge.index == at }
-  require sorted.sorted((x, y) => order.is_better(x.weight, y.weight))
-  require keeps_ties(sorted, graph, (x, y) => order.is_better(x.weight, y.weight))
+  require is_stable_sort(order, sorted, graph)
   claim is_ascending(order, sorted)
 
   prove every late in 0..sorted.size {
