@@ -109,3 +109,13 @@ pub spec fn without_cycles<W: Owned>(edges: [Link<W>]) -> [Link<W>] {
   kept = without_cycles(edges[..edges.size - 1])
   if connects(kept, last.a, last.b) { kept } else { kept + [last] }
 }
+
+// Whether some links are edges of a graph that connect all that it does, with no cycle.
+pub spec fn is_spanning_forest<W: Owned>(links: [Link<W>], graph: [Link<W>]) -> Bool {
+  are_among(links, graph) and spans(links, graph) and has_no_cycle(links)
+}
+
+// What's left once every link that's worse than a threshold is removed.
+pub spec fn no_worse_than<W: Owned>(order: Order<W>, links: [Link<W>], threshold: W) -> [Link<W>] {
+  links.filter(link => not order.is_better(threshold, link.weight))
+}

@@ -1,10 +1,104 @@
 // The rules of NOTES.md, proved of any forest that's the best for a graph. of_edges_with claims
 // that its forest is.
-import ./links { Link }
-import ./meaning { are_among, is_stable_sort, without_cycles }
+import ./links { Edge, Goal, Link }
+import ./meaning {
+  are_among, connects, is_spanning_forest, is_stable_sort, no_worse_than, numbered, spans, up_to,
+  without_cycles,
+}
+import ./proofs/parts
+import ./proofs/totals { cost, count_within }
 import ./proofs/ranking
 import ./proofs/ties
 import ./spanning { Forest }
+
+// Rule 1: the links are edges of the graph, connect everything that it does, and have no cycle.
+pub proof fn forest_spans_the_graph<W: Owned>(forest: Forest<W>, graph: [Link<W>]) {
+  require forest.is_best_for(graph)
+  claim is_spanning_forest(forest.links, graph)
+
+  prove every edge in graph { connects(forest.links, edge.a, edge.b) } by {
+    parts.more_links_connect_more(up_to(forest.ordering(), forest.links, edge), forest.links)
+  }
+}
+
+// Rule 1, for weights that can't be added: any other spanning forest has as many links, and for
+// each weight, no more that are at least that good.
+pub proof fn no_forest_is_better<W: Owned>(
+  forest: Forest<W>,
+  graph: [Link<W>],
+  other: [Link<W>],
+  threshold: W,
+) {
+  spec order = forest.ordering()
+
+  require forest.is_best_for(graph), is_spanning_forest(other, graph), order.can_rank(threshold)
+
+  claim other.size == forest.links.size
+  claim no_worse_than(order, other, threshold).size
+    <= no_worse_than(order, forest.links, threshold).size
+
+  forest_spans_the_graph(forest, graph)
+  parts.forests_are_smallest(other, forest.links)
+  parts.forests_are_smallest(forest.links, other)
+  totals.best_links_span_at(order, forest.links, graph, threshold)
+  parts.filter_has_no_cycle(other, link => not order.is_better(threshold, link.weight))
+  prove are_among(no_worse_than(order, other, threshold), no_worse_than(order, graph, threshold))
+  parts.forests_are_smallest(
+    no_worse_than(order, other, threshold),
+    no_worse_than(order, forest.links, threshold),
+  )
+}
+
+// Rule 1, for Ints: no spanning forest is lighter than the minimum one, or heavier than the
+// maximum. This names `<=` itself, so it would also catch a slip in how the package compares
+// weights.
+pub proof fn no_forest_has_a_better_total(
+  item_count: Size,
+  edges: [Edge<Int>],
+  goal: Goal,
+  other: [Link<Int>],
+) {
+  claim if spanning.of_edges(item_count, edges, goal) returns forest
+      and is_spanning_forest(other, numbered(edges)) {
+    match goal {
+      :minimum => forest.links.sum(link => link.weight) <= other.sum(link => link.weight)
+      :maximum => forest.links.sum(link => link.weight) >= other.sum(link => link.weight)
+    }
+  }
+
+  if spanning.of_edges(item_count, edges, goal) returns forest
+      and is_spanning_forest(other, numbered(edges)) {
+    total_is_best(forest, numbered(edges), other)
+  }
+}
+
+proof fn total_is_best(forest: Forest<Int>, graph: [Link<Int>], other: [Link<Int>]) {
+  spec order = forest.ordering()
+
+  require forest.is_best_for(graph), is_spanning_forest(other, graph)
+  require forest.is_natural(order.goal)
+
+  claim match order.goal {
+    :minimum => forest.links.sum(link => link.weight) <= other.sum(link => link.weight)
+    :maximum => forest.links.sum(link => link.weight) >= other.sum(link => link.weight)
+  }
+
+  goal = order.goal
+  lowest = min(cost(goal, Int.min_value()), cost(goal, Int.max_value()))
+  highest = max(cost(goal, Int.min_value()), cost(goal, Int.max_value()))
+  no_forest_is_better(forest, graph, other, 0)
+  prove every limit in lowest..highest {
+    count_within(other, goal, limit) <= count_within(forest.links, goal, limit)
+  } by {
+    no_forest_is_better(forest, graph, other, cost(goal, limit))
+    totals.counts_by_cost(order, other, limit)
+    totals.counts_by_cost(order, forest.links, limit)
+  }
+
+  totals.more_cheap_links_cost_less(forest.links, other, goal, lowest, highest)
+  totals.costs_add_up(forest.links, goal, lowest)
+  totals.costs_add_up(other, goal, lowest)
+}
 
 // Rule 2: the links are exactly what stably sorting the edges and keeping each one that closes no
 // cycle would give, in the same order.

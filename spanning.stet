@@ -54,6 +54,15 @@ pub fn of_edges<W: Ordered + Owned + Copy>(
   edges: [Edge<W>],
   goal: Goal = :minimum,
 ) -> Forest<W> fails BadEdge {
+  claim fails == edges.any(edge => {
+    not (0 <= edge.a < item_count and 0 <= edge.b < item_count and edge.weight <= edge.weight)
+  })
+
+  claim if succeeds { result.item_count == item_count and result.is_natural(goal) }
+  claim if succeeds { result.is_best_for(numbered(edges)) } by {
+    unfold is_total(result.ordering())
+  }
+
   of_edges_with(item_count, edges, in_natural_order, goal)
 }
 
@@ -242,6 +251,13 @@ fn Forest.groups_joined_by(self, kept: Size) -> Groups {
 
 // How the forest compares weights.
 internal spec fn Forest.ordering(self) -> Order<W> { @order }
+
+// Whether the forest compares weights by their own `<=`.
+pub spec fn Forest.is_natural<W: Ordered + Owned>(self, goal: Goal) -> Bool {
+  @order.goal == goal and every x: W {
+    every y: W { @order.is_at_most(x, y) == (x <= y) }
+  }
+}
 
 // Whether this is the best forest for a graph. proved.stet says what follows from that.
 pub spec fn Forest.is_best_for(self, graph: [Link<W>]) -> Bool {

@@ -1,6 +1,6 @@
 // Lemmas about which items some links connect.
 import ../links { Link }
-import ../meaning { are_among, connects, part_of, spans }
+import ../meaning { are_among, connects, has_no_cycle, part_of, spans }
 
 pub proof fn links_connect_their_ends<W: Owned>(links: [Link<W>]) {
   claim spans(links, links)
@@ -35,4 +35,96 @@ pub proof fn more_links_connect_more<W: Owned>(fewer: [Link<W>], more: [Link<W>]
 
   links_connect_their_ends(more)
   spanning_keeps_parts(more, fewer)
+}
+
+// Each link of a forest leaves one part fewer.
+proof fn forests_count_parts<W: Owned>(links: [Link<W>], item_count: Int) {
+  require item_count >= 0,
+    has_no_cycle(links),
+    every link in links { link.a < item_count and link.b < item_count }
+  claim part_count(links, item_count) == item_count - links.size
+
+  if links.last() is some(last) {
+    earlier = links[..links.size - 1]
+    prove every at, link in earlier { identical(earlier[..at], links[..at]) }
+    forests_count_parts(earlier, item_count)
+    merging_counts_parts(earlier, last, item_count)
+    prove identical(links, earlier + [last])
+  }
+}
+
+// A link takes away one part if it closes no cycle, and otherwise none.
+proof fn merging_counts_parts<W: Owned>(links: [Link<W>], link: Link<W>, item_count: Int) {
+  require link.a < item_count and link.b < item_count
+  claim part_count(links + [link], item_count)
+    == part_count(links, item_count) - Int(not connects(links, link.a, link.b))
+
+  more = links + [link]
+  a = part_of(links, link.a)
+  b = part_of(links, link.b)
+  more_links_connect_more(links, links)
+  prove part_of(links, a) == a and part_of(links, b) == b
+  prove identical(more[..more.size - 1], links)
+  prove every item in 0..item_count {
+    part_of(more, item)
+      == if part_of(links, item) == max(a, b) { min(a, b) } else { part_of(links, item) }
+  }
+
+  count_differs_at(
+    range_list(0, item_count),
+    max(a, b),
+    item => part_of(links, item) == item,
+    item => part_of(more, item) == item,
+  )
+}
+
+proof fn links_bound_parts<W: Owned>(links: [Link<W>], item_count: Int) {
+  require item_count >= 0, every link in links { link.a < item_count and link.b < item_count }
+  claim part_count(links, item_count) >= item_count - links.size
+
+  if links.last() is some(last) {
+    earlier = links[..links.size - 1]
+    links_bound_parts(earlier, item_count)
+    merging_counts_parts(earlier, last, item_count)
+    prove identical(links, earlier + [last])
+  }
+}
+
+spec fn part_count<W: Owned>(links: [Link<W>], item_count: Int) -> Int {
+  range_list(0, item_count).count(item => part_of(links, item) == item)
+}
+
+// It takes at least as many links as a forest has to connect all that it does.
+pub proof fn forests_are_smallest<W: Owned>(forest: [Link<W>], links: [Link<W>]) {
+  require has_no_cycle(forest), spans(links, forest)
+  claim forest.size <= links.size
+
+  item_count = Size.largest() + 1
+  forests_count_parts(forest, item_count)
+  links_bound_parts(links, item_count)
+  spanning_keeps_parts(links, forest)
+  prove every item in 0..item_count {
+    if part_of(links, item) == item { part_of(forest, item) == item }
+  }
+
+  prove part_count(links, item_count) <= part_count(forest, item_count)
+}
+
+pub proof fn filter_has_no_cycle<W: Owned>(links: [Link<W>], keep: fn(Link<W>) -> Bool) {
+  require has_no_cycle(links)
+  claim has_no_cycle(links.filter(keep))
+
+  if links.last() is some(last) {
+    earlier = links[..links.size - 1]
+    prove every at, link in earlier { identical(earlier[..at], links[..at]) }
+    filter_has_no_cycle(earlier, keep)
+    kept = earlier.filter(keep)
+    prove identical(links, earlier + [last])
+    if keep(last) {
+      more_links_connect_more(kept, earlier)
+      prove not connects(kept, last.a, last.b)
+      prove identical(links.filter(keep), kept + [last])
+      prove every at in 0..=kept.size { identical((kept + [last])[..at], kept[..at]) }
+    }
+  }
 }
