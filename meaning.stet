@@ -65,6 +65,8 @@ pub spec fn is_total<W: Owned>(order: Order<W>) -> Bool {
 }
 
 pub spec fn is_total_on<W: Owned>(order: Order<W>, x: W, y: W, z: W) -> Bool {
+  opaque
+
   if order.is_at_most(x, x) and order.is_at_most(y, y) and order.is_at_most(z, z) {
     (order.is_at_most(x, y) or order.is_at_most(y, x))
       and if order.is_at_most(x, y) and order.is_at_most(y, z) { order.is_at_most(x, z) }

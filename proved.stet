@@ -114,3 +114,21 @@ pub proof fn ties_go_to_the_earlier_edge<W: Owned>(
   prove are_among(sorted, graph) and are_among(graph, sorted)
   ties.best_links_close_no_cycle(forest.ordering(), forest.links, sorted)
 }
+
+// Rule 4: two items share a group exactly when edges no worse than the threshold connect them.
+pub proof fn groups_are_the_parts_at_a_threshold<W: Owned>(
+  forest: Forest<W>,
+  graph: [Link<W>],
+  threshold: W,
+) {
+  require forest.is_best_for(graph)
+  claim if forest.groups_at(threshold) returns groups {
+    groups.divides(forest.item_count)
+      and groups.are_parts_of(no_worse_than(forest.ordering(), graph, threshold))
+  }
+
+  if forest.ordering().can_rank(threshold) {
+    ranking.worse_links_come_last(forest.ordering(), forest.links, threshold)
+    totals.same_parts_at(forest.ordering(), forest.links, graph, threshold)
+  }
+}

@@ -10,7 +10,9 @@ part proofs/forest
 import ./dense
 import ./groups
 import ./links { Order }
-import ./meaning { are_best, can_rank_all, connects, has_no_cycle, is_total, numbered }
+import ./meaning {
+  are_best, can_rank_all, connects, has_no_cycle, is_total, no_worse_than, numbered,
+}
 import ./proofs/parts
 import ./sparse
 import ./trees { Branch, Trees }
@@ -194,17 +196,25 @@ pub fn Forest.groups_at(self, threshold: W) -> Groups fails BadThreshold {
   claim fails == not @order.can_rank(threshold)
   claim if succeeds { result.divides(@item_count) }
 
-  // The condition holds for any total order, since the links are sorted.
+  // proved.stet shows that this condition holds, and that the graph's own edges give the same
+  // groups.
   claim if succeeds
       and @links.is_partitioned(link => not @order.is_better(threshold, link.weight)) {
-    every link in @links {
+    (every link in @links {
       (result.group_of[link.a] != result.group_of[link.b])
         == @order.is_better(threshold, link.weight)
-    }
+    }) and result.are_parts_of(no_worse_than(@order, @links, threshold))
   }
 
   if not @order.can_rank(threshold) { fail BadThreshold {} }
   kept = @links.partition_point(link => not @order.is_better(threshold, link.weight))
+  proof if @links.is_partitioned(link => not @order.is_better(threshold, link.weight)) {
+    prove identical(@links, @links[..kept] + @links[kept..])
+    prove identical(no_worse_than(@order, @links[..kept], threshold), @links[..kept])
+    prove no_worse_than(@order, @links[kept..], threshold).size == 0
+    prove identical(no_worse_than(@order, @links, threshold), @links[..kept])
+  }
+
   @groups_joined_by(kept)
 }
 
@@ -223,6 +233,7 @@ ImpossibleCount is Shown {
 pub fn Forest.split_into(self, count: Int) -> Groups fails ImpossibleCount {
   claim fails == (count < @item_count - @links.size or count > @item_count)
   claim if succeeds { result.divides(@item_count) and result.members.size == count }
+  claim if succeeds { result.are_parts_of(@links[..@item_count - count]) }
   claim if succeeds {
     every position, link in @links {
       (result.group_of[link.a] == result.group_of[link.b]) == (position < @item_count - count)
@@ -240,6 +251,7 @@ pub fn Forest.split_into(self, count: Int) -> Groups fails ImpossibleCount {
 fn Forest.groups_joined_by(self, kept: Size) -> Groups {
   proved require kept <= @links.size
   claim result.divides(@item_count) and result.members.size == @item_count - kept
+  claim result.are_parts_of(@links[..kept]) by { leaders_are_parts(self, kept) }
   claim every position, link in @links {
     (result.group_of[link.a] == result.group_of[link.b]) == (position < kept)
   }

@@ -12,6 +12,8 @@ pub proof fn weights_are_ordered<W: Owned>(order: Order<W>, x: W, y: W, z: W) {
 
   unfold is_total(order)
   prove is_total_on(order, x, y, z) and is_total_on(order, z, y, x)
+  unfold is_total_on(order, x, y, z)
+  unfold is_total_on(order, z, y, x)
 }
 
 pub proof fn links_are_ordered<W: Owned>(order: Order<W>, x: Link<W>, y: Link<W>, z: Link<W>) {
@@ -74,5 +76,22 @@ pub proof fn can_be_sorted<W: Owned>(order: Order<W>, graph: [Link<W>]) {
     }
   } by {
     weights_are_ordered(order, x.weight, y.weight, z.weight)
+  }
+}
+
+// In links that are in order, those that are worse than a threshold come last.
+pub proof fn worse_links_come_last<W: Owned>(order: Order<W>, links: [Link<W>], threshold: W) {
+  require is_total(order),
+    can_rank_all(order, links),
+    is_ascending(order, links),
+    order.can_rank(threshold)
+  claim links.is_partitioned(link => not order.is_better(threshold, link.weight))
+
+  prove every late, link in links {
+    every early in 0..late {
+      order.is_better(threshold, link.weight) or not order.is_better(threshold, links[early].weight)
+    }
+  } by {
+    weights_are_ordered(order, threshold, link.weight, links[early].weight)
   }
 }

@@ -1,7 +1,8 @@
 // Why no spanning forest beats the best links, at any threshold or in total.
 import ../links { Goal, Link, Order }
 import ../meaning {
-  are_among, are_best, can_rank_all, connects, covers, is_total, no_worse_than, spans, up_to,
+  are_among, are_best, can_rank_all, connects, covers, is_total, no_worse_than, part_of, spans,
+  up_to,
 }
 import ./parts
 import ./ranking
@@ -34,6 +35,33 @@ pub proof fn best_links_span_at<W: Owned>(
     parts.more_links_connect_more(up_to(order, links, edge), kept)
     prove covers(order, links, edge)
   }
+}
+
+// So at any threshold, they connect just what the graph's edges do.
+pub proof fn same_parts_at<W: Owned>(
+  order: Order<W>,
+  links: [Link<W>],
+  graph: [Link<W>],
+  threshold: W,
+) {
+  require is_total(order),
+    can_rank_all(order, graph),
+    are_best(order, links, graph),
+    order.can_rank(threshold)
+  claim every x: Int {
+    part_of(no_worse_than(order, links, threshold), x)
+      == part_of(no_worse_than(order, graph, threshold), x)
+  }
+
+  best_links_span_at(order, links, graph, threshold)
+  parts.spanning_keeps_parts(
+    no_worse_than(order, links, threshold),
+    no_worse_than(order, graph, threshold),
+  )
+  parts.more_links_connect_more(
+    no_worse_than(order, links, threshold),
+    no_worse_than(order, graph, threshold),
+  )
 }
 
 // Lower is better, whatever the goal.
