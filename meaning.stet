@@ -20,6 +20,14 @@ pub spec fn connects<W: Owned>(links: [Link<W>], x: Int, y: Int) -> Bool {
   part_of(links, x) == part_of(links, y)
 }
 
+// Whether each of these links leads on from where the one before it ended, from `start` to `end`.
+pub spec fn is_route<W: Owned>(links: [Link<W>], start: Int, end: Int) -> Bool {
+  last = links.last() else return start == end
+  earlier = links[..links.size - 1]
+  (last.b == end and is_route(earlier, start, last.a))
+    or (last.a == end and is_route(earlier, start, last.b))
+}
+
 // Whether the links connect everything that the others do.
 pub spec fn spans<W: Owned>(links: [Link<W>], others: [Link<W>]) -> Bool {
   every other in others { connects(links, other.a, other.b) }

@@ -2,8 +2,8 @@
 // that its forest is.
 import ./links { Edge, Goal, Link }
 import ./meaning {
-  are_among, connects, is_spanning_forest, is_stable_sort, no_worse_than, numbered, spans, up_to,
-  without_cycles,
+  are_among, connects, is_route, is_spanning_forest, is_stable_sort, no_worse_than, numbered, spans,
+  up_to, without_cycles,
 }
 import ./proofs/parts
 import ./proofs/totals { cost, count_within }
@@ -113,6 +113,76 @@ pub proof fn ties_go_to_the_earlier_edge<W: Owned>(
   ranking.stable_sort_ascends(forest.ordering(), sorted, graph)
   prove are_among(sorted, graph) and are_among(graph, sorted)
   ties.best_links_close_no_cycle(forest.ordering(), forest.links, sorted)
+}
+
+// Rule 3: there's a path exactly when the graph connects the two items, and it follows its edges.
+pub proof fn paths_follow_the_graph<W: Owned + Copy>(
+  forest: Forest<W>,
+  graph: [Link<W>],
+  start: Int,
+  end: Int,
+) {
+  require forest.is_best_for(graph)
+  claim if forest.bottleneck_path(start, end) returns found {
+    (found is not none) == connects(graph, start, end)
+      and if found is some(path) {
+        forest.has_path(path, start, end) and are_among(path.links, graph)
+      }
+  }
+
+  forest_spans_the_graph(forest, graph)
+  parts.spanning_keeps_parts(forest.links, graph)
+  parts.more_links_connect_more(forest.links, graph)
+}
+
+// Rule 3: if there's any route through the graph with no edge worse than some weight, then a path
+// is found, and none of its links is worse than that either.
+pub proof fn no_route_has_a_better_worst_edge<W: Owned + Copy>(
+  forest: Forest<W>,
+  graph: [Link<W>],
+  route: [Link<W>],
+  start: Int,
+  end: Int,
+  limit: W,
+) {
+  spec order = forest.ordering()
+
+  require forest.is_best_for(graph), order.can_rank(limit)
+  require are_among(route, graph), is_route(route, start, end)
+  require every edge in route { not order.is_better(limit, edge.weight) }
+
+  claim if forest.bottleneck_path(start, end) returns found {
+    found is some(path) and every link in path.links { not order.is_better(limit, link.weight) }
+  }
+
+  good = no_worse_than(order, forest.links, limit)
+  totals.best_links_span_at(order, forest.links, graph, limit)
+  prove are_among(route, no_worse_than(order, graph, limit))
+  parts.routes_connect(route, good, start, end)
+  ranking.worse_links_come_last(order, forest.links, limit)
+  ranking.good_links_come_first(order, forest.links, limit)
+  prove connects(forest.links[..good.size], start, end)
+  parts.more_links_connect_more(good, forest.links)
+}
+
+// Rule 3: a path's `worst` is one of its links, and each other one is better, or ties and is
+// earlier.
+pub proof fn worst_is_the_worst<W: Owned + Copy>(
+  forest: Forest<W>,
+  graph: [Link<W>],
+  start: Int,
+  end: Int,
+) {
+  require forest.is_best_for(graph)
+  claim if forest.bottleneck_path(start, end) returns some(path) {
+    if path.worst is some(worst) {
+      are_among([worst], path.links) and every link in path.links {
+        identical(link, worst) or forest.ordering().precedes(link, worst)
+      }
+    } else {
+      start == end
+    }
+  }
 }
 
 // Rule 4: two items share a group exactly when edges no worse than the threshold connect them.

@@ -11,7 +11,7 @@ import ./dense
 import ./groups
 import ./links { Order }
 import ./meaning {
-  are_best, can_rank_all, connects, has_no_cycle, is_total, no_worse_than, numbered,
+  are_among, are_best, can_rank_all, connects, has_no_cycle, is_total, no_worse_than, numbered,
 }
 import ./proofs/parts
 import ./sparse
@@ -171,9 +171,21 @@ pub fn Forest.bottleneck_path<W: Owned + Copy>(self, start: Int, end: Int) -> Bo
     every items: [Size] { not @leads_along(items, start, end) }
   }
 
+  claim if succeeds { (result is not none) == connects(@links, start, end) }
+
+  // Any of the best links that connect the two items include the whole path.
+  claim if succeeds and result is some(path) {
+    every kept in 0..=@links.size {
+      if connects(@links[..kept], start, end) { are_among(path.links, @links[..kept]) }
+    }
+  } by {
+    leaders_are_parts(self, kept)
+  }
+
   if not 0 <= start < @item_count { fail UnknownItem { item: start } }
   if not 0 <= end < @item_count { fail UnknownItem { item: end } }
 
+  proof leaders_are_parts(self, @links.size)
   walk = try @trees.walk(start, end)
   BottleneckPath {
     items: walk.items,

@@ -57,7 +57,7 @@ pub fn Trees.turn(self, item: Size) -> Int {
 pub spec fn Trees.leader(self, item: Int, kept: Int) -> Int {
   require 0 <= item < @positions.size
   claim 0 <= result < @positions.size and @leads(result, kept)
-  claim @turn(result) <= @turn(item)
+  claim result == item or @turn(result) < @turn(item)
   decreases @turn(item) + 1
 
   if @positions[item] is some(position) and position < kept {
@@ -129,6 +129,17 @@ pub spec fn Trees.has_walk(self, walk: Walk, start: Int, end: Int) -> Bool {
     }
 }
 
+// Whether two items can't have the same leader unless all of these links are kept.
+pub spec fn Trees.needs(self, positions: [Size], start: Int, end: Int) -> Bool {
+  require 0 <= start < @positions.size and 0 <= end < @positions.size
+
+  every kept in 0..=@stems.size {
+    if @leader(start, kept) == @leader(end, kept) {
+      every position in positions { position < kept }
+    }
+  }
+}
+
 pub spec fn Stem.joins(self, x: Int, y: Int) -> Bool {
   (@item == x and @parent == y) or (@item == y and @parent == x)
 }
@@ -143,7 +154,10 @@ pub spec fn Trees.root(self, item: Int) -> Int {
 pub fn Trees.walk(self, start: Size, end: Size) -> Walk? {
   proved require start < @positions.size and end < @positions.size
   claim (result is not none) == (@root(start) == @root(end))
-  claim if result is some(walk) { @has_walk(walk, start, end) }
+  claim if result is some(walk) {
+    @has_walk(walk, start, end) and @needs(walk.positions, start, end)
+  }
+
   claim terminates
 
   var front = Walk { items: [start], positions: [] }, back = Walk { items: [end], positions: [] }
@@ -153,6 +167,11 @@ pub fn Trees.walk(self, start: Size, end: Size) -> Walk? {
   while a != b {
     invariant @root(a) == @root(start) and @root(b) == @root(end)
     invariant @has_walk(front, start, a) and @has_walk(back, end, b)
+    invariant @needs(front.positions, start, end) and @needs(back.positions, start, end)
+    invariant every kept in 0..=@stems.size {
+      if @leader(start, kept) == @leader(end, kept) { @leader(a, kept) == @leader(b, kept) }
+    }
+
     decreases @turn(a) + @turn(b) + 2
 
     if @turn(a) >= @turn(b) {

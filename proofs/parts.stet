@@ -1,6 +1,6 @@
 // Lemmas about which items some links connect.
 import ../links { Link }
-import ../meaning { are_among, connects, has_no_cycle, part_of, spans }
+import ../meaning { are_among, connects, has_no_cycle, is_route, part_of, spans }
 
 pub proof fn links_connect_their_ends<W: Owned>(links: [Link<W>]) {
   claim spans(links, links)
@@ -35,6 +35,20 @@ pub proof fn more_links_connect_more<W: Owned>(fewer: [Link<W>], more: [Link<W>]
 
   links_connect_their_ends(more)
   spanning_keeps_parts(more, fewer)
+}
+
+pub proof fn routes_connect<W: Owned>(route: [Link<W>], links: [Link<W>], start: Int, end: Int) {
+  require is_route(route, start, end), spans(links, route)
+  claim connects(links, start, end)
+
+  if route.last() is some(last) {
+    routes_connect(
+      route[..route.size - 1],
+      links,
+      start,
+      if last.b == end { last.a } else { last.b },
+    )
+  }
 }
 
 // Each link of a forest leaves one part fewer.

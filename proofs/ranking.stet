@@ -1,7 +1,8 @@
 // Lemmas about the order of weights and of links.
 import ../links { Link, Order }
 import ../meaning {
-  are_among, can_rank_all, covers, is_ascending, is_stable_sort, is_total, is_total_on, up_to,
+  are_among, can_rank_all, covers, is_ascending, is_stable_sort, is_total, is_total_on,
+  no_worse_than, up_to,
 }
 import ./parts
 
@@ -93,5 +94,17 @@ pub proof fn worse_links_come_last<W: Owned>(order: Order<W>, links: [Link<W>], 
     }
   } by {
     weights_are_ordered(order, threshold, link.weight, links[early].weight)
+  }
+}
+
+pub proof fn good_links_come_first<W: Owned>(order: Order<W>, links: [Link<W>], threshold: W) {
+  require links.is_partitioned(link => not order.is_better(threshold, link.weight))
+
+  spec good = no_worse_than(order, links, threshold)
+  claim identical(good, links[..good.size])
+
+  if links.last() is some(last) and order.is_better(threshold, last.weight) {
+    prove identical(links, links[..links.size - 1] + [last])
+    good_links_come_first(order, links[..links.size - 1], threshold)
   }
 }
