@@ -1,6 +1,16 @@
 // Prim's algorithm for a distance function. It measures each pair once, when the first of the two
 // joins the tree, and remembers only the best link to each item that's still outside.
+
+part proofs/offers
+
 import ./links { Link, Order }
+import ./meaning {
+  are_best, can_measure, can_measure_all, can_rank_all, covers, has_pair, is_measured, is_total,
+  is_unordered, lists_pairs,
+}
+import ./proofs/growth { crosses, is_on_track }
+import ./proofs/pairs { pair_number }
+import ./proofs/ranking
 import ./trees { Branch }
 
 // The distance between these two items can't be ordered.
@@ -22,34 +32,138 @@ pub fn grow<T, W: Owned + Copy, E>(
   order: Order<W>,
 ) -> List<Branch<W>> fails BadDistance | E {
   claim if succeeds { result.size == max(items.size - 1, 0) }
+  claim if fails BadDistance { a, b } { is_unordered(a, b, items, distance, order) }
+  claim succeeds == can_measure_all(items, distance, order)
+  claim if succeeds and is_total(order) {
+    every graph: [Link<W>] {
+      if lists_pairs(graph, items, distance) {
+        can_rank_all(order, graph) and are_best(order, result.map(branch => branch.link), graph)
+      }
+    }
+  }
+
+  var branches = choose(items, distance, order)
+  spec chosen = branches
+  proof if is_total(order) { branches_can_be_sorted(order, chosen) }
+  branches.sort_with((x, y) => order.precedes(x.link, y.link))
+  spec links = branches.map(branch => branch.link)
+  prove every graph: [Link<W>] {
+    if is_total(order) and lists_pairs(graph, items, distance) {
+      can_rank_all(order, graph) and are_best(order, links, graph)
+    }
+  } by {
+    sorted_choices_are_best(chosen, branches, graph, items, distance, order)
+  }
+
+  branches
+}
+
+// Returns the tree's branches in the order that they grew. proofs/growth.stet says why they're the
+// best.
+fn choose<T, W: Owned + Copy, E>(
+  items: [T],
+  distance: fn(T, T) -> W fails E,
+  order: Order<W>,
+) -> List<Branch<W>> fails BadDistance | E {
+  claim if succeeds {
+    result.size == max(items.size - 1, 0) and are_chosen(result, items, distance, order)
+  }
+
+  claim if succeeds { cover_all_pairs(result, items, distance, order) }
+  claim if fails BadDistance { a, b } { is_unordered(a, b, items, distance, order) }
+  claim succeeds == can_measure_all(items, distance, order)
 
   var offers = List<Offer<W>>(), branches = List<Branch<W>>()
   for item in 1..items.size {
+    invariant offers.size == item - 1 and are_first_offers(offers, items, distance, order)
+    invariant every b in 1..item { can_measure(0, b, items, distance, order) }
+
     offers.push(Offer { item, link: measure(items, 0, item, distance, order) })
   }
 
+  spec var has_joined = range_list(0, items.size).map(item => item == 0), latest = 0
+  prove every item in 1..items.size { offers[item - 1].item == item }
   while not offers.is_empty() {
+    invariant has_joined.size == items.size
+      and offers.size + branches.size == max(items.size - 1, 0)
+    invariant are_best_offers(offers, has_joined, items, distance, order)
+    invariant has_measured(has_joined, items, distance, order)
+    invariant are_chosen(branches, items, distance, order)
+    invariant every branch in branches { has_joined[branch.link.a] and has_joined[branch.link.b] }
+    invariant are_on_track(branches, has_joined, latest, items, distance, order)
+
+    spec before = offers
     newest = offers.swap_remove(find_best(offers, order))
-    for edit offer in offers {
+    spec branch = Branch { item: newest.item, turn: branches.size, link: newest.link }
+    proof best_offer_stays_on_track(
+      branches, branch, before, has_joined, latest, items, distance, order,
+    )
+    prove every item, joined in has_joined {
+      joined or item == newest.item or any offer in offers { offer.item == item }
+    }
+
+    spec had_joined = has_joined
+    spec has_joined = has_joined.with_item_at(newest.item, true)
+    spec latest = newest.item
+    spec rest = offers
+    prove every offer in rest {
+      offer.item != latest and is_best_offer(offer, had_joined, items, distance, order)
+    }
+
+    for at, edit offer in offers {
+      invariant offers.size == rest.size
+        and every other in 0..rest.size { offers[other].item == rest[other].item }
+      invariant every later in at..rest.size { identical(offers[later], rest[later]) }
+      invariant every done in 0..at {
+        is_best_offer(offers[done], has_joined, items, distance, order)
+      }
+
+      invariant every done in 0..at {
+        can_measure(
+          min(latest, rest[done].item),
+          max(latest, rest[done].item),
+          items,
+          distance,
+          order,
+        )
+      }
+
       a = min(newest.item, offer.item)
       b = max(newest.item, offer.item)
       link = measure(items, a, b, distance, order)
+      proof better_offer_is_best(offer, link, latest, had_joined, items, distance, order)
       if order.precedes(link, offer.link) { offer.link = link }
     }
 
     branches.push(Branch { item: newest.item, turn: branches.size, link: newest.link })
   }
 
-  branches.sort_with((x, y) => order.precedes(x.link, y.link))
   branches
 }
 
 fn find_best<W: Owned>(offers: [Offer<W>], order: Order<W>) -> Size {
   require not offers.is_empty()
+  spec can_compare = is_total(order) and every offer in offers { order.can_rank(offer.link.weight) }
   claim result < offers.size
+  claim if can_compare {
+    every offer in offers { not order.precedes(offer.link, offers[result].link) }
+  }
 
   var best: Size = 0
+  proof if can_compare {
+    ranking.links_are_ordered(order, offers[0].link, offers[0].link, offers[0].link)
+  }
+
   for at in 1..offers.size {
+    invariant best < at and best < offers.size
+    invariant if can_compare {
+      every seen in 0..at { not order.precedes(offers[seen].link, offers[best].link) }
+    }
+
+    proof if can_compare {
+      ranking.best_so_far(order, offers.map(offer => offer.link), best, at)
+    }
+
     if order.precedes(offers[at].link, offers[best].link) { best = at }
   }
 
@@ -64,6 +178,13 @@ inline fn measure<T, W: Owned, E>(
   order: Order<W>,
 ) -> Link<W> fails BadDistance | E {
   require a < b < items.size
+  claim if succeeds {
+    result.a == a and result.b == b and is_pair(result, items, distance, order)
+  }
+
+  claim succeeds == can_measure(a, b, items, distance, order) by {
+    unfold can_measure(a, b, items, distance, order)
+  }
 
   weight = distance(items[a], items[b])
   if not order.can_rank(weight) { fail BadDistance { a, b } }
@@ -73,6 +194,7 @@ inline fn measure<T, W: Owned, E>(
 // Where (a, b) comes among the pairs (0, 1), (0, 2), …, (1, 2), (1, 3) and so on.
 fn pair_index(item_count: Size, a: Size, b: Size) -> Size {
   require a < b < item_count
+  claim result == pair_number(item_count, a, b) by { pairs.pairs_before_is(item_count, a) }
 
   a * (2 * item_count - a - 1) / 2 + (b - a - 1)
 }

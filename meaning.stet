@@ -129,3 +129,76 @@ pub spec fn is_spanning_forest<W: Owned>(links: [Link<W>], graph: [Link<W>]) -> 
 pub spec fn no_worse_than<W: Owned>(order: Order<W>, links: [Link<W>], threshold: W) -> [Link<W>] {
   links.filter(link => not order.is_better(threshold, link.weight))
 }
+
+// Whether an edge is between two items, the earlier one first, and weighs what their distance is.
+pub spec fn is_measured<T, W: Owned, E>(
+  edge: Link<W>,
+  items: [T],
+  distance: fn(T, T) -> W fails E,
+) -> Bool {
+  edge.a < edge.b < items.size
+    and distance(items[edge.a], items[edge.b]) returns weight
+    and identical(weight, edge.weight)
+}
+
+// Whether a graph has an edge for each pair of items, in the order (0, 1), (0, 2), …, (1, 2),
+// (1, 3) and so on.
+pub spec fn lists_pairs<T, W: Owned, E>(
+  graph: [Link<W>],
+  items: [T],
+  distance: fn(T, T) -> W fails E,
+) -> Bool {
+  (every at, edge in graph { edge.index == at and is_measured(edge, items, distance) })
+    and has_pairs_in_order(graph, items.size)
+}
+
+pub spec fn has_pairs_in_order<W: Owned>(graph: [Link<W>], item_count: Int) -> Bool {
+  graph.strictly_sorted((x, y) => x.a < y.a or (x.a == y.a and x.b < y.b))
+    and every b in 0..item_count {
+      every a in 0..b { has_pair(graph, a, b) }
+    }
+}
+
+pub spec fn has_pair<W: Owned>(graph: [Link<W>], a: Int, b: Int) -> Bool {
+  opaque
+
+  any edge in graph { edge.a == a and edge.b == b }
+}
+
+// Whether these are two items, the earlier one first, whose distance isn't at most itself.
+pub spec fn is_unordered<T, W: Owned, E>(
+  a: Size,
+  b: Size,
+  items: [T],
+  distance: fn(T, T) -> W fails E,
+  order: Order<W>,
+) -> Bool {
+  a < b < items.size
+    and distance(items[a], items[b]) returns weight
+    and not order.is_at_most(weight, weight)
+}
+
+// Whether `distance` gives a weight for two items, and that weight is at most itself.
+pub spec fn can_measure<T, W: Owned, E>(
+  a: Int,
+  b: Int,
+  items: [T],
+  distance: fn(T, T) -> W fails E,
+  order: Order<W>,
+) -> Bool {
+  opaque
+
+  0 <= a < b < items.size
+    and distance(items[a], items[b]) returns weight
+    and order.is_at_most(weight, weight)
+}
+
+pub spec fn can_measure_all<T, W: Owned, E>(
+  items: [T],
+  distance: fn(T, T) -> W fails E,
+  order: Order<W>,
+) -> Bool {
+  every b in 0..items.size {
+    every a in 0..b { can_measure(a, b, items, distance, order) }
+  }
+}

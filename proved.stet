@@ -1,5 +1,5 @@
-// The rules of NOTES.md, proved of any forest that's the best for a graph. of_edges_with claims
-// that its forest is.
+// The rules of NOTES.md, proved of any forest that's the best for a graph. Each call that makes a
+// forest claims that its own is.
 import ./links { Edge, Goal, Link }
 import ./meaning {
   are_among, connects, is_route, is_spanning_forest, is_stable_sort, no_worse_than, numbered, spans,
@@ -201,4 +201,25 @@ pub proof fn groups_are_the_parts_at_a_threshold<W: Owned>(
     ranking.worse_links_come_last(forest.ordering(), forest.links, threshold)
     totals.same_parts_at(forest.ordering(), forest.links, graph, threshold)
   }
+}
+
+// A distance function's claims are only proved for the functions that the package passes. This one
+// can give any answer for any pair, or fail, so it stands for all those that give Ints and have no
+// effects.
+pub fn of_any_distances(
+  item_count: Size,
+  rows: [List<Int?>],
+  take is_at_most: fn(Int, Int) -> Bool,
+  goal: Goal,
+) -> Forest<Int> {
+  items = List<Size>.filled_by(item_count, item => item)
+  spanning.of_distances_with(items, (a, b) => look_up(rows, a, b), is_at_most, goal)
+}
+
+pub data NoDistance {}
+
+fn look_up(rows: [List<Int?>], a: Size, b: Size) -> Int {
+  row = rows.get(a) else fail NoDistance {}
+  entry = row.get(b) else fail NoDistance {}
+  entry else fail NoDistance {}
 }

@@ -11,7 +11,8 @@ import ./dense
 import ./groups
 import ./links { Order }
 import ./meaning {
-  are_among, are_best, can_rank_all, connects, has_no_cycle, is_total, no_worse_than, numbered,
+  are_among, are_best, can_measure_all, can_rank_all, connects, has_no_cycle, is_total,
+  is_unordered, lists_pairs, no_worse_than, numbered,
 }
 import ./proofs/parts
 import ./sparse
@@ -108,6 +109,16 @@ pub fn of_distances<T, W: Ordered + Owned + Copy, E>(
   distance: fn(T, T) -> W fails E,
   goal: Goal = :minimum,
 ) -> Forest<W> fails BadDistance | E {
+  claim succeeds == can_measure_all(items, distance, natural_order<W>(goal))
+  claim if succeeds { result.item_count == items.size and result.is_natural(goal) }
+  claim if succeeds {
+    every graph: [Link<W>] {
+      if lists_pairs(graph, items, distance) { result.is_best_for(graph) }
+    }
+  } by {
+    unfold is_total(result.ordering())
+  }
+
   of_distances_with(items, distance, in_natural_order, goal)
 }
 
@@ -122,11 +133,28 @@ pub fn of_distances_with<T, W: Owned + Copy, E>(
     result.item_count == items.size and result.tree_count() == min(items.size, 1)
   }
 
+  claim if fails BadDistance { a, b } {
+    is_unordered(a, b, items, distance, Order { is_at_most, goal })
+  }
+
+  claim succeeds == can_measure_all(items, distance, Order { is_at_most, goal })
+  claim if succeeds { identical(result.ordering(), Order { is_at_most, goal }) }
+  claim if succeeds and is_total(Order { is_at_most, goal }) {
+    every graph: [Link<W>] {
+      if lists_pairs(graph, items, distance) { result.is_best_for(graph) }
+    }
+  }
+
   order = Order { is_at_most, goal }
   assemble(items.size, dense.grow(items, distance, order), order)
 }
 
 fn in_natural_order<W: Ordered>(a: W, b: W) -> Bool { a <= b }
+
+// Claims can't make a stored function themselves.
+fn natural_order<W: Ordered + Owned>(goal: Goal) -> Order<W> {
+  Order { is_at_most: in_natural_order, goal }
+}
 
 fn assemble<W: Owned + Copy>(
   item_count: Size,

@@ -53,6 +53,15 @@ pub proof fn stays_on_track<W: Owned>(
     edge,
   )
 
+  unfold is_on_track(order, chosen, has_joined, newest, best)
+  unfold is_on_track(order, chosen, has_joined, newest, edge)
+  unfold is_on_track(
+    order,
+    chosen + [best],
+    has_joined,
+    if has_joined[best.a] { best.b } else { best.a },
+    edge,
+  )
   grown = up_to(order, chosen + [best], edge)
   more_links_connect_more(up_to(order, chosen, edge), grown)
   if crosses(edge, has_joined) {
@@ -68,4 +77,15 @@ pub proof fn stays_on_track<W: Owned>(
     prove connects(grown, if has_joined[best.a] { best.a } else { best.b }, newest)
     prove connects(grown, if has_joined[edge.a] { edge.a } else { edge.b }, newest)
   }
+}
+
+pub proof fn joining_keeps_on_track<W: Owned>(
+  order: Order<W>,
+  chosen: [Link<W>],
+  has_joined: [Bool],
+  newest: Int,
+  edge: Link<W>,
+) {
+  require 0 <= newest < has_joined.size, is_on_track(order, chosen, has_joined, newest, edge)
+  claim is_on_track(order, chosen, has_joined.with_item_at(newest, true), newest, edge)
 }

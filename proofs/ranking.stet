@@ -108,3 +108,18 @@ pub proof fn good_links_come_first<W: Owned>(order: Order<W>, links: [Link<W>], 
     good_links_come_first(order, links[..links.size - 1], threshold)
   }
 }
+
+// A link that precedes the best so far is the new best.
+pub proof fn best_so_far<W: Owned>(order: Order<W>, links: [Link<W>], best: Int, at: Int) {
+  require is_total(order), can_rank_all(order, links), 0 <= best < at < links.size
+  require every seen in 0..at { not order.precedes(links[seen], links[best]) }
+  claim if order.precedes(links[at], links[best]) {
+    every seen in 0..=at { not order.precedes(links[seen], links[at]) }
+  } by {
+    prove every seen in 0..=at { not order.precedes(links[seen], links[at]) } by {
+      links_are_ordered(order, links[seen], links[best], links[at])
+      links_are_ordered(order, links[best], links[at], links[at])
+      links_are_ordered(order, links[at], links[at], links[at])
+    }
+  }
+}

@@ -1,0 +1,298 @@
+// What dense.stet's offers and choices are at each step.
+part of dense
+
+// Whether a link is what `measure` gives for its two items.
+spec fn is_pair<T, W: Owned, E>(
+  link: Link<W>,
+  items: [T],
+  distance: fn(T, T) -> W fails E,
+  order: Order<W>,
+) -> Bool {
+  is_measured(link, items, distance)
+    and link.index == pair_number(items.size, link.a, link.b)
+    and order.can_rank(link.weight)
+}
+
+// Whether a link is from the tree to this item outside it.
+spec fn brings<W: Owned>(link: Link<W>, item: Int, has_joined: [Bool]) -> Bool {
+  crosses(link, has_joined) and item == if has_joined[link.a] { link.b } else { link.a }
+}
+
+// Whether an offer's link is from the tree to its item, and no other such link precedes it.
+spec fn is_best_offer<T, W: Owned, E>(
+  offer: Offer<W>,
+  has_joined: [Bool],
+  items: [T],
+  distance: fn(T, T) -> W fails E,
+  order: Order<W>,
+) -> Bool {
+  is_pair(offer.link, items, distance, order)
+    and brings(offer.link, offer.item, has_joined)
+    and if is_total(order) {
+      every edge: Link<W> {
+        if is_pair(edge, items, distance, order) and brings(edge, offer.item, has_joined) {
+          not order.precedes(edge, offer.link)
+        }
+      }
+    }
+}
+
+// Whether each item that's outside the tree has one offer, which is its best.
+spec fn are_best_offers<T, W: Owned, E>(
+  offers: [Offer<W>],
+  has_joined: [Bool],
+  items: [T],
+  distance: fn(T, T) -> W fails E,
+  order: Order<W>,
+) -> Bool {
+  offers.all_distinct(offer => offer.item)
+    and (every item, joined in has_joined {
+      joined or any offer in offers { offer.item == item }
+    })
+    and every offer in offers { is_best_offer(offer, has_joined, items, distance, order) }
+}
+
+// Whether these are the links from item 0 to the items 1, 2 and so on.
+spec fn are_first_offers<T, W: Owned, E>(
+  offers: [Offer<W>],
+  items: [T],
+  distance: fn(T, T) -> W fails E,
+  order: Order<W>,
+) -> Bool {
+  every at, offer in offers {
+    offer.item == at + 1
+      and offer.link.a == 0
+      and offer.link.b == at + 1
+      and is_pair(offer.link, items, distance, order)
+  }
+}
+
+// Whether each pair with an item in the tree has been measured, and wasn't refused.
+spec fn has_measured<T, W: Owned, E>(
+  has_joined: [Bool],
+  items: [T],
+  distance: fn(T, T) -> W fails E,
+  order: Order<W>,
+) -> Bool {
+  every b in 0..has_joined.size {
+    every a in 0..b {
+      if has_joined[a] or has_joined[b] { can_measure(a, b, items, distance, order) }
+    }
+  }
+}
+
+// Whether each branch is for a different pair.
+spec fn are_chosen<T, W: Owned, E>(
+  branches: [Branch<W>],
+  items: [T],
+  distance: fn(T, T) -> W fails E,
+  order: Order<W>,
+) -> Bool {
+  (every branch in branches { is_pair(branch.link, items, distance, order) })
+    and branches.all_distinct(branch => (branch.link.a, branch.link.b))
+}
+
+spec fn are_on_track<T, W: Owned, E>(
+  branches: [Branch<W>],
+  has_joined: [Bool],
+  newest: Int,
+  items: [T],
+  distance: fn(T, T) -> W fails E,
+  order: Order<W>,
+) -> Bool {
+  if is_total(order) {
+    every edge: Link<W> {
+      if is_pair(edge, items, distance, order) {
+        is_on_track(order, branches.map(branch => branch.link), has_joined, newest, edge)
+      }
+    }
+  }
+}
+
+spec fn cover_all_pairs<T, W: Owned, E>(
+  branches: [Branch<W>],
+  items: [T],
+  distance: fn(T, T) -> W fails E,
+  order: Order<W>,
+) -> Bool {
+  if is_total(order) {
+    every edge: Link<W> {
+      if is_pair(edge, items, distance, order) {
+        covers(order, branches.map(branch => branch.link), edge)
+      }
+    }
+  }
+}
+
+// The best of the offers is the best of all the links that leave the tree.
+proof fn best_offer_is_best_link<T, W: Owned, E>(
+  best: Link<W>,
+  edge: Link<W>,
+  offers: [Offer<W>],
+  has_joined: [Bool],
+  items: [T],
+  distance: fn(T, T) -> W fails E,
+  order: Order<W>,
+) {
+  require is_total(order), are_best_offers(offers, has_joined, items, distance, order)
+  require is_pair(edge, items, distance, order), order.can_rank(best.weight)
+  require every offer in offers { not order.precedes(offer.link, best) }
+  claim if crosses(edge, has_joined) { not order.precedes(edge, best) }
+
+  if offers.first_where(offer => brings(edge, offer.item, has_joined)) is some(offer) {
+    ranking.links_are_ordered(order, edge, offer.link, best)
+  }
+}
+
+proof fn best_offer_stays_on_track<T, W: Owned, E>(
+  branches: [Branch<W>],
+  next: Branch<W>,
+  offers: [Offer<W>],
+  has_joined: [Bool],
+  newest: Int,
+  items: [T],
+  distance: fn(T, T) -> W fails E,
+  order: Order<W>,
+) {
+  require are_best_offers(offers, has_joined, items, distance, order),
+    are_chosen(branches, items, distance, order)
+  require are_on_track(branches, has_joined, newest, items, distance, order)
+  require is_pair(next.link, items, distance, order), brings(next.link, next.item, has_joined)
+  require if is_total(order) {
+    every offer in offers { not order.precedes(offer.link, next.link) }
+  }
+
+  claim are_on_track(
+    branches + [next],
+    has_joined.with_item_at(next.item, true),
+    next.item,
+    items,
+    distance,
+    order,
+  )
+
+  if is_total(order) {
+    chosen = branches.map(branch => branch.link)
+    prove can_rank_all(order, chosen) and is_on_track(order, chosen, has_joined, newest, next.link)
+    prove every edge: Link<W> {
+      if is_pair(edge, items, distance, order) {
+        is_on_track(
+          order,
+          chosen + [next.link],
+          has_joined.with_item_at(next.item, true),
+          next.item,
+          edge,
+        )
+      }
+    } by {
+      prove is_on_track(order, chosen, has_joined, newest, edge)
+      best_offer_is_best_link(next.link, edge, offers, has_joined, items, distance, order)
+      growth.stays_on_track(order, chosen, has_joined, newest, next.link, edge)
+      growth.joining_keeps_on_track(order, chosen + [next.link], has_joined, next.item, edge)
+    }
+
+    prove identical((branches + [next]).map(branch => branch.link), chosen + [next.link])
+  }
+}
+
+proof fn better_offer_is_best<T, W: Owned, E>(
+  before: Offer<W>,
+  link: Link<W>,
+  newest: Int,
+  had_joined: [Bool],
+  items: [T],
+  distance: fn(T, T) -> W fails E,
+  order: Order<W>,
+) {
+  require is_best_offer(before, had_joined, items, distance, order),
+    is_pair(link, items, distance, order)
+  require 0 <= newest < had_joined.size, not had_joined[newest], link.joins(newest, before.item)
+
+  spec after = if order.precedes(link, before.link) {
+    Offer { item: before.item, link }
+  } else {
+    before
+  }
+
+  claim is_best_offer(after, had_joined.with_item_at(newest, true), items, distance, order)
+
+  if is_total(order) {
+    prove every edge: Link<W> {
+      if order.can_rank(edge.weight)
+          and order.precedes(edge, link)
+          and order.precedes(link, before.link) {
+        order.precedes(edge, before.link)
+      }
+    } by {
+      ranking.links_are_ordered(order, edge, before.link, link)
+      ranking.links_are_ordered(order, link, before.link, link)
+    }
+
+    ranking.links_are_ordered(order, link, link, link)
+  }
+}
+
+proof fn branches_can_be_sorted<W: Owned>(order: Order<W>, branches: [Branch<W>]) {
+  require is_total(order), every branch in branches { order.can_rank(branch.link.weight) }
+  claim is_strict_weak_order(branches, (x, y) => order.precedes(x.link, y.link))
+
+  prove every x in branches {
+    every y in branches {
+      every z in branches {
+        not (order.precedes(x.link, y.link) and order.precedes(y.link, x.link))
+          and if order.precedes(x.link, z.link) {
+            order.precedes(x.link, y.link) or order.precedes(y.link, z.link)
+          }
+      }
+    }
+  } by {
+    ranking.links_are_ordered(order, x.link, y.link, z.link)
+  }
+}
+
+proof fn sorted_choices_are_best<T, W: Owned, E>(
+  chosen: [Branch<W>],
+  sorted: [Branch<W>],
+  graph: [Link<W>],
+  items: [T],
+  distance: fn(T, T) -> W fails E,
+  order: Order<W>,
+) {
+  require is_total(order),
+    lists_pairs(graph, items, distance),
+    are_chosen(chosen, items, distance, order)
+  require can_measure_all(items, distance, order), cover_all_pairs(chosen, items, distance, order)
+  require is_permutation(sorted, chosen), sorted.sorted((x, y) => order.precedes(x.link, y.link))
+
+  spec links = sorted.map(branch => branch.link)
+  claim can_rank_all(order, graph) and are_best(order, links, graph)
+
+  prove every at, edge in graph { is_pair(edge, items, distance, order) } by {
+    pairs.pairs_are_numbered(graph, items.size, at)
+    prove can_measure(edge.a, edge.b, items, distance, order)
+    unfold can_measure(edge.a, edge.b, items, distance, order)
+  }
+
+  permutation_has_same_items(sorted, chosen)
+  prove every link in links { is_pair(link, items, distance, order) }
+  prove every link in links {
+    any edge in graph { identical(edge, link) }
+  } by {
+    prove has_pair(graph, link.a, link.b)
+    unfold has_pair(graph, link.a, link.b)
+  }
+
+  permutation_distinct(sorted, chosen, branch => (branch.link.a, branch.link.b))
+  prove every late in 0..links.size {
+    every early in 0..late {
+      order.precedes(links[early], links[late]) and not order.precedes(links[late], links[early])
+    }
+  } by {
+    prove links[early].index != links[late].index
+    ranking.links_are_ordered(order, links[early], links[late], links[late])
+  }
+
+  prove every edge in graph { covers(order, links, edge) } by {
+    ranking.more_links_cover_more(order, chosen.map(branch => branch.link), links, edge)
+  }
+}

@@ -1,0 +1,42 @@
+// Why a formula gives each pair's place in the list of pairs.
+import ../links { Link }
+import ../meaning { has_pair, has_pairs_in_order }
+
+// How many pairs have a first item below `a`.
+pub spec fn pairs_before(item_count: Int, a: Int) -> Int {
+  if a <= 0 { 0 } else { pairs_before(item_count, a - 1) + item_count - a }
+}
+
+pub spec fn pair_number(item_count: Int, a: Int, b: Int) -> Int {
+  pairs_before(item_count, a) + (b - a - 1)
+}
+
+pub proof fn pairs_before_is(item_count: Int, a: Int) {
+  require a >= 0
+  claim 2 * pairs_before(item_count, a) == a * (2 * item_count - a - 1)
+
+  if a > 0 { pairs_before_is(item_count, a - 1) }
+}
+
+// Each edge is for the pair that comes next after the one before it, since that pair is somewhere.
+pub proof fn pairs_are_numbered<W: Owned>(graph: [Link<W>], item_count: Int, at: Int) {
+  require has_pairs_in_order(graph, item_count),
+    every edge in graph { edge.a < edge.b < item_count }
+  require 0 <= at < graph.size
+  claim pair_number(item_count, graph[at].a, graph[at].b) == at
+
+  if at == 0 {
+    prove has_pair(graph, 0, 1)
+    unfold has_pair(graph, 0, 1)
+    prove graph[at].a == 0 and graph[at].b == 1
+  } else {
+    pairs_are_numbered(graph, item_count, at - 1)
+    before = graph[at - 1]
+    a = if before.b + 1 < item_count { before.a } else { before.a + 1 }
+    b = if before.b + 1 < item_count { before.b + 1 } else { before.a + 2 }
+    prove a < b < item_count
+    prove has_pair(graph, a, b)
+    unfold has_pair(graph, a, b)
+    prove graph[at].a == a and graph[at].b == b
+  }
+}
