@@ -20,9 +20,8 @@ pub fn grow<W: Owned + Copy>(
   order: Order<W>,
 ) -> List<Branch<W>> {
   proved require every edge in edges { 0 <= edge.a < item_count and 0 <= edge.b < item_count }
-  proved require every edge in edges { order.can_rank(edge.weight) }
   claim every branch in result { branch.link.is_from(edges) }
-  claim if is_total(order) {
+  claim if can_sort(order, edges) {
     are_best(order, result.map(branch => branch.link), numbered(edges))
   }
 
@@ -33,7 +32,7 @@ pub fn grow<W: Owned + Copy>(
   spec chosen = links_of(choices, ranked)
   choices.sort_by_int(choice => choice.rank)
   branches = choices.map(Choice { rank, item, turn } => Branch { item, turn, link: ranked[rank] })
-  proof if is_total(order) {
+  proof if can_sort(order, edges) {
     links = branches.map(branch => branch.link)
     prove are_among(chosen, links)
     prove are_among(links, ranked)
@@ -50,11 +49,11 @@ pub fn grow<W: Owned + Copy>(
 // Returns the edges, best first, and earliest first among equals.
 fn rank_edges<W: Owned + Copy>(edges: [Edge<W>], order: Order<W>) -> List<Link<W>> {
   proved require every edge in edges {
-    0 <= edge.a <= Size.largest() and 0 <= edge.b <= Size.largest() and order.can_rank(edge.weight)
+    0 <= edge.a <= Size.largest() and 0 <= edge.b <= Size.largest()
   }
 
   claim are_among(result, numbered(edges)) and are_among(numbered(edges), result)
-  claim if is_total(order) { is_ascending(order, result) }
+  claim if can_sort(order, edges) { is_ascending(order, result) }
 
   var ranked = List.filled_by(edges.size, index => {
     Edge { a, b, weight } = edges[index]
@@ -63,12 +62,16 @@ fn rank_edges<W: Owned + Copy>(edges: [Edge<W>], order: Order<W>) -> List<Link<W
 
   prove identical(ranked, numbered(edges))
   ranked.sort_with((x, y) => order.is_better(x.weight, y.weight))
-  proof if is_total(order) {
+  proof if can_sort(order, edges) {
     ranking.can_be_sorted(order, numbered(edges))
     ranking.stable_sort_ascends(order, ranked, numbered(edges))
   }
 
   ranked
+}
+
+spec fn can_sort<W: Owned>(order: Order<W>, edges: [Edge<W>]) -> Bool {
+  is_total(order) and every edge in edges { order.can_rank(edge.weight) }
 }
 
 spec fn links_of<W: Owned>(choices: [Choice], ranked: [Link<W>]) -> [Link<W>] {
@@ -87,7 +90,6 @@ fn choose<W: Owned>(
   ranked: [Link<W>],
   order: ProofOnly<Order<W>>,
 ) -> List<Choice> {
-  proved require every link in ranked { link.a < item_count and link.b < item_count }
   spec is_ranked = is_total(order) and can_rank_all(order, ranked) and is_ascending(order, ranked)
   claim (every choice in result { choice.rank < ranked.size })
     and result.all_distinct(choice => choice.rank)
