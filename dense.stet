@@ -42,6 +42,8 @@ pub fn grow<T, W: Owned + Copy, E>(
     }
   }
 
+  claim terminates
+
   var branches = choose(items, distance, order)
   spec chosen = branches
   proof if is_total(order) { branches_can_be_sorted(order, chosen) }

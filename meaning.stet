@@ -20,6 +20,11 @@ pub spec fn connects<W: Owned>(links: [Link<W>], x: Int, y: Int) -> Bool {
   part_of(links, x) == part_of(links, y)
 }
 
+// How many connected parts the links make of the items.
+pub spec fn part_count<W: Owned>(links: [Link<W>], item_count: Int) -> Int {
+  range_list(0, item_count).count(item => part_of(links, item) == item)
+}
+
 // Whether each of these links leads on from where the one before it ended, from `start` to `end`.
 pub spec fn is_route<W: Owned>(links: [Link<W>], start: Int, end: Int) -> Bool {
   last = links.last() else return start == end

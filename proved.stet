@@ -2,8 +2,8 @@
 // forest claims that its own is.
 import ./links { Edge, Goal, Link }
 import ./meaning {
-  are_among, connects, is_route, is_spanning_forest, is_stable_sort, no_worse_than, numbered, spans,
-  up_to, without_cycles,
+  are_among, connects, has_no_cycle, lists_pairs, part_count, part_of, is_route, is_spanning_forest,
+  is_stable_sort, no_worse_than, numbered, spans, up_to, without_cycles,
 }
 import ./proofs/parts
 import ./proofs/totals { cost, count_within }
@@ -72,7 +72,8 @@ pub proof fn no_forest_has_a_better_total(
   }
 }
 
-proof fn total_is_best(forest: Forest<Int>, graph: [Link<Int>], other: [Link<Int>]) {
+// The same for any forest of Ints in their own order, such as one that of_distances makes.
+pub proof fn total_is_best(forest: Forest<Int>, graph: [Link<Int>], other: [Link<Int>]) {
   spec order = forest.ordering()
 
   require forest.is_best_for(graph), is_spanning_forest(other, graph)
@@ -201,6 +202,51 @@ pub proof fn groups_are_the_parts_at_a_threshold<W: Owned>(
     ranking.worse_links_come_last(forest.ordering(), forest.links, threshold)
     totals.same_parts_at(forest.ordering(), forest.links, graph, threshold)
   }
+}
+
+// Rule 5: `split_into` takes any count from the number of the graph's connected parts up to the
+// number of items.
+pub proof fn each_part_has_one_tree<W: Owned>(forest: Forest<W>, graph: [Link<W>]) {
+  require forest.is_best_for(graph)
+  claim forest.tree_count() == part_count(graph, forest.item_count)
+
+  forest_spans_the_graph(forest, graph)
+  parts.forests_count_parts(forest.links, forest.item_count)
+  parts.spanning_keeps_parts(forest.links, graph)
+  parts.more_links_connect_more(forest.links, graph)
+  count_same(
+    range_list(0, forest.item_count),
+    item => part_of(forest.links, item) == item,
+    item => part_of(graph, item) == item,
+  )
+}
+
+// The rules above say "better" and "worse" by the package's own comparison, so this says what that
+// is.
+pub proof fn better_is_lighter_or_heavier(
+  forest: Forest<Int>,
+  goal: Goal,
+  weight: Int,
+  other: Int,
+) {
+  require forest.is_natural(goal)
+  claim forest.ordering().is_better(weight, other) == match goal {
+    :minimum => weight < other
+    :maximum => weight > other
+  }
+}
+
+// A condition that nothing met would make a claim say nothing, so this tries the words on a
+// triangle.
+pub proof fn words_fit_a_triangle() {
+  spec ab = Link<Int> { index: 0, a: 0, b: 1, weight: 3 }
+  spec ac = Link<Int> { index: 1, a: 0, b: 2, weight: 8 }
+  spec bc = Link<Int> { index: 2, a: 1, b: 2, weight: 5 }
+  claim lists_pairs([ab, ac, bc], [1, 4, 9], (x, y) => y - x)
+  claim is_route([ab, bc], 0, 2) and not is_route([ab], 0, 2)
+  claim is_spanning_forest([ab, ac], [ab, ac, bc])
+  claim not is_spanning_forest([ab], [ab, ac, bc]) and not has_no_cycle([ab, ac, bc])
+  claim identical(without_cycles([ab, bc, ac]), [ab, bc])
 }
 
 // A distance function's claims are only proved for the functions that the package passes. This one

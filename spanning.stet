@@ -272,6 +272,10 @@ ImpossibleCount is Shown {
 // edge is cut first. This takes linear time.
 pub fn Forest.split_into(self, count: Int) -> Groups fails ImpossibleCount {
   claim fails == (count < @item_count - @links.size or count > @item_count)
+  claim if fails ImpossibleCount { fewest, most, .. } {
+    fewest == @tree_count() and most == @item_count
+  }
+
   claim if succeeds { result.divides(@item_count) and result.members.size == count }
   claim if succeeds { result.are_parts_of(@links[..@item_count - count]) }
   claim if succeeds {

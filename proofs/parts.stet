@@ -1,6 +1,6 @@
 // Lemmas about which items some links connect.
 import ../links { Link }
-import ../meaning { are_among, connects, has_no_cycle, is_route, part_of, spans }
+import ../meaning { are_among, connects, has_no_cycle, is_route, part_count, part_of, spans }
 
 pub proof fn links_connect_their_ends<W: Owned>(links: [Link<W>]) {
   claim spans(links, links)
@@ -52,7 +52,7 @@ pub proof fn routes_connect<W: Owned>(route: [Link<W>], links: [Link<W>], start:
 }
 
 // Each link of a forest leaves one part fewer.
-proof fn forests_count_parts<W: Owned>(links: [Link<W>], item_count: Int) {
+pub proof fn forests_count_parts<W: Owned>(links: [Link<W>], item_count: Int) {
   require item_count >= 0,
     has_no_cycle(links),
     every link in links { link.a < item_count and link.b < item_count }
@@ -102,10 +102,6 @@ proof fn links_bound_parts<W: Owned>(links: [Link<W>], item_count: Int) {
     merging_counts_parts(earlier, last, item_count)
     prove identical(links, earlier + [last])
   }
-}
-
-spec fn part_count<W: Owned>(links: [Link<W>], item_count: Int) -> Int {
-  range_list(0, item_count).count(item => part_of(links, item) == item)
 }
 
 // It takes at least as many links as a forest has to connect all that it does.
