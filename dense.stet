@@ -152,20 +152,7 @@ fn find_best<W: Owned>(offers: [Offer<W>], order: Order<W>) -> Size {
   }
 
   var best: Size = 0
-  proof if can_compare {
-    ranking.links_are_ordered(order, offers[0].link, offers[0].link, offers[0].link)
-  }
-
   for at in 1..offers.size {
-    invariant best < at and best < offers.size
-    invariant if can_compare {
-      every seen in 0..at { not order.precedes(offers[seen].link, offers[best].link) }
-    }
-
-    proof if can_compare {
-      ranking.best_so_far(order, offers.map(offer => offer.link), best, at)
-    }
-
     if order.precedes(offers[at].link, offers[best].link) { best = at }
   }
 
@@ -184,9 +171,7 @@ inline fn measure<T, W: Owned, E>(
     result.a == a and result.b == b and is_pair(result, items, distance, order)
   }
 
-  claim succeeds == can_measure(a, b, items, distance, order) by {
-    unfold can_measure(a, b, items, distance, order)
-  }
+  claim succeeds == can_measure(a, b, items, distance, order)
 
   weight = distance(items[a], items[b])
   if not order.can_rank(weight) { fail BadDistance { a, b } }

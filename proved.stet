@@ -6,9 +6,9 @@ import ./meaning {
   is_stable_sort, no_worse_than, numbered, spans, up_to, without_cycles,
 }
 import ./proofs/parts
-import ./proofs/totals { cost, count_within }
 import ./proofs/ranking
 import ./proofs/ties
+import ./proofs/totals { cost, count_within }
 import ./spanning { Forest }
 
 // Rule 1: the links are edges of the graph, connect everything that it does, and have no cycle.
@@ -42,7 +42,6 @@ pub proof fn no_forest_is_better<W: Owned>(
   parts.forests_are_smallest(forest.links, other)
   totals.best_links_span_at(order, forest.links, graph, threshold)
   parts.filter_has_no_cycle(other, link => not order.is_better(threshold, link.weight))
-  prove are_among(no_worse_than(order, other, threshold), no_worse_than(order, graph, threshold))
   parts.forests_are_smallest(
     no_worse_than(order, other, threshold),
     no_worse_than(order, forest.links, threshold),
@@ -93,7 +92,6 @@ pub proof fn total_is_best(forest: Forest<Int>, graph: [Link<Int>], other: [Link
   } by {
     no_forest_is_better(forest, graph, other, cost(goal, limit))
     totals.counts_by_cost(order, other, limit)
-    totals.counts_by_cost(order, forest.links, limit)
   }
 
   totals.more_cheap_links_cost_less(forest.links, other, goal, lowest, highest)
@@ -111,8 +109,8 @@ pub proof fn ties_go_to_the_earlier_edge<W: Owned>(
   require forest.is_best_for(graph), is_stable_sort(forest.ordering(), sorted, graph)
   claim identical(forest.links, without_cycles(sorted))
 
+  // A stable sort puts the edges in the same order that ranks the links.
   ranking.stable_sort_ascends(forest.ordering(), sorted, graph)
-  prove are_among(sorted, graph) and are_among(graph, sorted)
   ties.best_links_close_no_cycle(forest.ordering(), forest.links, sorted)
 }
 
@@ -158,11 +156,9 @@ pub proof fn no_route_has_a_better_worst_edge<W: Owned + Copy>(
 
   good = no_worse_than(order, forest.links, limit)
   totals.best_links_span_at(order, forest.links, graph, limit)
-  prove are_among(route, no_worse_than(order, graph, limit))
   parts.routes_connect(route, good, start, end)
   ranking.worse_links_come_last(order, forest.links, limit)
   ranking.good_links_come_first(order, forest.links, limit)
-  prove connects(forest.links[..good.size], start, end)
   parts.more_links_connect_more(good, forest.links)
 }
 

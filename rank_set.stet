@@ -24,7 +24,6 @@ pub fn RankSet.new(capacity: Size) -> RankSet {
 
   var levels = List<List<u64>>(), word_count = max(capacity.ceil_div(64), 1)
   while word_count > 1 {
-    invariant word_count >= 1
     invariant every words in levels {
       words.size > 0 and every word in words { word == 0 }
     }
@@ -37,7 +36,6 @@ pub fn RankSet.new(capacity: Size) -> RankSet {
   }
 
   levels.push([0])
-  proof zero_has_no_bits()
   RankSet { levels }
 }
 
@@ -47,9 +45,6 @@ pub fn RankSet.toggle(edit self, rank: Size) {
 
   var at = rank
   for level, edit words in @levels {
-    invariant @levels.size == (old @levels).size
-    invariant every other in 0..@levels.size { @levels[other].size == (old @levels)[other].size }
-    invariant every later in level..@levels.size { @levels[later] == (old @levels)[later] }
     invariant every done in 1..level { summarizes(@levels[done], @levels[done - 1]) }
     invariant if level == 0 {
       at == rank
@@ -63,7 +58,6 @@ pub fn RankSet.toggle(edit self, rank: Size) {
 
     before = words[at >> 6]
     after = before ^ (u64(1) << (at & 63))
-    proof flips_one_bit(words, at)
     words[at >> 6] = after
     prove is_flipped(words, (old @levels)[level], at)
     if before != 0 and after != 0 { return }
@@ -75,19 +69,6 @@ spec fn is_flipped(after: [u64], before: [u64], at: Int) -> Bool {
   0 <= at < 64 * before.size and after.size == before.size and every other in 0..64 * before.size {
     is_set(after, other) == (is_set(before, other) != (other == at))
   }
-}
-
-proof fn flips_one_bit(words: [u64], at: Size) {
-  require at < 64 * words.size
-
-  spec before = words[at >> 6]
-  spec after = before ^ (u64(1) << (at & 63))
-  claim after != before
-  claim is_flipped(words.with_item_at(at >> 6, after), words, at)
-
-  prove every bit in 0..64 {
-    has_bit(after, bit) == (has_bit(before, bit) != (bit == (at & 63)))
-  } by bits
 }
 
 pub fn RankSet.lowest(self) -> Size? {
@@ -105,8 +86,6 @@ pub fn RankSet.lowest(self) -> Size? {
       return none
     }
 
-    prove every earlier in 0..at { words[earlier] == 0 }
-    proof finds_lowest(words, at)
     at = at * 64 + words[at].trailing_zeros()
   }
 
@@ -117,26 +96,10 @@ spec fn is_lowest(words: [u64], at: Int) -> Bool {
   is_set(words, at) and every other in 0..at { not is_set(words, other) }
 }
 
-proof fn finds_lowest(words: [u64], at: Int) {
-  require 0 <= at < words.size, words[at] != 0, every earlier in 0..at { words[earlier] == 0 }
-  claim is_lowest(words, at * 64 + words[at].trailing_zeros())
-
-  word = words[at]
-  prove has_bit(word, word.trailing_zeros()) by bits
-  prove every bit in 0..64 { bit >= word.trailing_zeros() or not has_bit(word, bit) } by bits
-  zero_has_no_bits()
-}
-
 proof fn empty_throughout(set: RankSet, level: Int) {
   require 0 <= level < set.levels.size, set.levels[set.levels.size - 1][0] == 0
   decreases set.levels.size - level
   claim every word in set.levels[level] { word == 0 }
 
-  zero_has_no_bits()
-  if level + 1 < set.levels.size {
-    empty_throughout(set, level + 1)
-    prove every at in 0..set.levels[level].size {
-      not is_set(set.levels[level + 1], at) and set.levels[level][at] == 0
-    }
-  }
+  if level + 1 < set.levels.size { empty_throughout(set, level + 1) }
 }

@@ -62,9 +62,7 @@ pub fn of_edges<W: Ordered + Owned + Copy>(
   })
 
   claim if succeeds { result.item_count == item_count and result.is_natural(goal) }
-  claim if succeeds { result.is_best_for(numbered(edges)) } by {
-    unfold is_total(result.ordering())
-  }
+  claim if succeeds { result.is_best_for(numbered(edges)) }
 
   of_edges_with(item_count, edges, in_natural_order, goal)
 }
@@ -115,8 +113,6 @@ pub fn of_distances<T, W: Ordered + Owned + Copy, E>(
     every graph: [Link<W>] {
       if lists_pairs(graph, items, distance) { result.is_best_for(graph) }
     }
-  } by {
-    unfold is_total(result.ordering())
   }
 
   of_distances_with(items, distance, in_natural_order, goal)
@@ -248,13 +244,7 @@ pub fn Forest.groups_at(self, threshold: W) -> Groups fails BadThreshold {
 
   if not @order.can_rank(threshold) { fail BadThreshold {} }
   kept = @links.partition_point(link => not @order.is_better(threshold, link.weight))
-  proof if @links.is_partitioned(link => not @order.is_better(threshold, link.weight)) {
-    prove identical(@links, @links[..kept] + @links[kept..])
-    prove identical(no_worse_than(@order, @links[..kept], threshold), @links[..kept])
-    prove no_worse_than(@order, @links[kept..], threshold).size == 0
-    prove identical(no_worse_than(@order, @links, threshold), @links[..kept])
-  }
-
+  proof good_links_end_at(self, threshold, kept)
   @groups_joined_by(kept)
 }
 

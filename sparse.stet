@@ -3,10 +3,10 @@
 // The edges are sorted once, and from then on each is known by its rank in that order. That settles
 // ties, and lets a RankSet stand in for the usual heap, which is several times slower.
 import ./adjacency { Adjacency, touching }
-import ./proofs/growth { crosses, is_on_track }
-import ./meaning { are_among, are_best, can_rank_all, covers, is_ascending, is_total, numbered }
-import ./proofs/ranking
 import ./links { Edge, Link, Order }
+import ./meaning { are_among, are_best, can_rank_all, covers, is_ascending, is_total, numbered }
+import ./proofs/growth { crosses, is_on_track }
+import ./proofs/ranking
 import ./rank_set { RankSet }
 import ./trees { Branch }
 
@@ -34,7 +34,6 @@ pub fn grow<W: Owned + Copy>(
   branches = choices.map(Choice { rank, item, turn } => Branch { item, turn, link: ranked[rank] })
   proof if can_sort(order, edges) {
     links = branches.map(branch => branch.link)
-    prove are_among(chosen, links)
     prove are_among(links, ranked)
     prove choices.strictly_sorted((x, y) => x.rank < y.rank)
     prove is_ascending(order, links)

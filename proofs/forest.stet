@@ -25,7 +25,6 @@ proof fn leaders_are_parts<W: Owned>(forest: Forest<W>, kept: Int) {
     }
   } by {
     connected_to_leader(forest, kept, x)
-    connected_to_leader(forest, kept, y)
     parts.labels_spread(forest.links[..kept], item => leader_of(forest, item, kept), x)
     parts.labels_spread(forest.links[..kept], item => leader_of(forest, item, kept), y)
   }
@@ -43,11 +42,6 @@ proof fn connected_to_leader<W: Owned>(forest: Forest<W>, kept: Int, item: Int) 
   if forest.trees.positions[item] is some(position) and position < kept {
     connected_to_leader(forest, kept, forest.trees.stems[position].parent)
     parts.links_connect_their_ends(forest.links[..kept])
-    prove connects(
-      forest.links[..kept],
-      forest.links[..kept][position].a,
-      forest.links[..kept][position].b,
-    )
   }
 }
 
@@ -56,5 +50,20 @@ proof fn forest_has_no_cycle<W: Owned>(forest: Forest<W>) {
 
   prove every at, link in forest.links { not connects(forest.links[..at], link.a, link.b) } by {
     leaders_are_parts(forest, at)
+  }
+}
+
+proof fn good_links_end_at<W: Owned>(forest: Forest<W>, threshold: W, kept: Int) {
+  spec before = forest.links[..kept]
+  spec after = forest.links[kept..]
+
+  require 0 <= kept <= forest.links.size
+
+  claim if (every link in before { not forest.order.is_better(threshold, link.weight) })
+      and every link in after { forest.order.is_better(threshold, link.weight) } {
+    identical(no_worse_than(forest.order, forest.links, threshold), before)
+  } by {
+    prove identical(no_worse_than(forest.order, before, threshold), before)
+    prove no_worse_than(forest.order, after, threshold).size == 0
   }
 }

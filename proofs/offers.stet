@@ -215,39 +215,11 @@ proof fn better_offer_is_best<T, W: Owned, E>(
   }
 
   claim is_best_offer(after, had_joined.with_item_at(newest, true), items, distance, order)
-
-  if is_total(order) {
-    prove every edge: Link<W> {
-      if order.can_rank(edge.weight)
-          and order.precedes(edge, link)
-          and order.precedes(link, before.link) {
-        order.precedes(edge, before.link)
-      }
-    } by {
-      ranking.links_are_ordered(order, edge, before.link, link)
-      ranking.links_are_ordered(order, link, before.link, link)
-    }
-
-    ranking.links_are_ordered(order, link, link, link)
-  }
 }
 
 proof fn branches_can_be_sorted<W: Owned>(order: Order<W>, branches: [Branch<W>]) {
   require is_total(order), every branch in branches { order.can_rank(branch.link.weight) }
   claim is_strict_weak_order(branches, (x, y) => order.precedes(x.link, y.link))
-
-  prove every x in branches {
-    every y in branches {
-      every z in branches {
-        not (order.precedes(x.link, y.link) and order.precedes(y.link, x.link))
-          and if order.precedes(x.link, z.link) {
-            order.precedes(x.link, y.link) or order.precedes(y.link, z.link)
-          }
-      }
-    }
-  } by {
-    ranking.links_are_ordered(order, x.link, y.link, z.link)
-  }
 }
 
 proof fn sorted_choices_are_best<T, W: Owned, E>(
@@ -269,17 +241,12 @@ proof fn sorted_choices_are_best<T, W: Owned, E>(
 
   prove every at, edge in graph { is_pair(edge, items, distance, order) } by {
     pairs.pairs_are_numbered(graph, items.size, at)
-    prove can_measure(edge.a, edge.b, items, distance, order)
-    unfold can_measure(edge.a, edge.b, items, distance, order)
   }
 
-  permutation_has_same_items(sorted, chosen)
-  prove every link in links { is_pair(link, items, distance, order) }
   prove every link in links {
     any edge in graph { identical(edge, link) }
   } by {
     prove has_pair(graph, link.a, link.b)
-    unfold has_pair(graph, link.a, link.b)
   }
 
   permutation_distinct(sorted, chosen, branch => (branch.link.a, branch.link.b))
@@ -288,7 +255,6 @@ proof fn sorted_choices_are_best<T, W: Owned, E>(
       order.precedes(links[early], links[late]) and not order.precedes(links[late], links[early])
     }
   } by {
-    prove links[early].index != links[late].index
     ranking.links_are_ordered(order, links[early], links[late], links[late])
   }
 

@@ -27,16 +27,11 @@ pub proof fn pairs_are_numbered<W: Owned>(graph: [Link<W>], item_count: Int, at:
 
   if at == 0 {
     prove has_pair(graph, 0, 1)
-    unfold has_pair(graph, 0, 1)
-    prove graph[at].a == 0 and graph[at].b == 1
   } else {
     pairs_are_numbered(graph, item_count, at - 1)
     before = graph[at - 1]
     a = if before.b + 1 < item_count { before.a } else { before.a + 1 }
     b = if before.b + 1 < item_count { before.b + 1 } else { before.a + 2 }
-    prove a < b < item_count
     prove has_pair(graph, a, b)
-    unfold has_pair(graph, a, b)
-    prove graph[at].a == a and graph[at].b == b
   }
 }

@@ -24,9 +24,7 @@ pub proof fn labels_spread<W: Owned>(links: [Link<W>], label: fn(Int) -> Int, it
 
 pub proof fn spanning_keeps_parts<W: Owned>(links: [Link<W>], others: [Link<W>]) {
   require spans(links, others)
-  claim every x: Int { connects(links, part_of(others, x), x) } by {
-    labels_spread(others, item => part_of(links, item), x)
-  }
+  claim every x: Int { connects(links, part_of(others, x), x) }
 }
 
 pub proof fn more_links_connect_more<W: Owned>(fewer: [Link<W>], more: [Link<W>]) {
@@ -60,10 +58,8 @@ pub proof fn forests_count_parts<W: Owned>(links: [Link<W>], item_count: Int) {
 
   if links.last() is some(last) {
     earlier = links[..links.size - 1]
-    prove every at, link in earlier { identical(earlier[..at], links[..at]) }
     forests_count_parts(earlier, item_count)
     merging_counts_parts(earlier, last, item_count)
-    prove identical(links, earlier + [last])
   }
 }
 
@@ -77,12 +73,6 @@ proof fn merging_counts_parts<W: Owned>(links: [Link<W>], link: Link<W>, item_co
   a = part_of(links, link.a)
   b = part_of(links, link.b)
   more_links_connect_more(links, links)
-  prove part_of(links, a) == a and part_of(links, b) == b
-  prove identical(more[..more.size - 1], links)
-  prove every item in 0..item_count {
-    part_of(more, item)
-      == if part_of(links, item) == max(a, b) { min(a, b) } else { part_of(links, item) }
-  }
 
   count_differs_at(
     range_list(0, item_count),
@@ -100,7 +90,6 @@ proof fn links_bound_parts<W: Owned>(links: [Link<W>], item_count: Int) {
     earlier = links[..links.size - 1]
     links_bound_parts(earlier, item_count)
     merging_counts_parts(earlier, last, item_count)
-    prove identical(links, earlier + [last])
   }
 }
 
@@ -113,11 +102,6 @@ pub proof fn forests_are_smallest<W: Owned>(forest: [Link<W>], links: [Link<W>])
   forests_count_parts(forest, item_count)
   links_bound_parts(links, item_count)
   spanning_keeps_parts(links, forest)
-  prove every item in 0..item_count {
-    if part_of(links, item) == item { part_of(forest, item) == item }
-  }
-
-  prove part_count(links, item_count) <= part_count(forest, item_count)
 }
 
 pub proof fn filter_has_no_cycle<W: Owned>(links: [Link<W>], keep: fn(Link<W>) -> Bool) {
@@ -126,15 +110,8 @@ pub proof fn filter_has_no_cycle<W: Owned>(links: [Link<W>], keep: fn(Link<W>) -
 
   if links.last() is some(last) {
     earlier = links[..links.size - 1]
-    prove every at, link in earlier { identical(earlier[..at], links[..at]) }
     filter_has_no_cycle(earlier, keep)
     kept = earlier.filter(keep)
-    prove identical(links, earlier + [last])
-    if keep(last) {
-      more_links_connect_more(kept, earlier)
-      prove not connects(kept, last.a, last.b)
-      prove identical(links.filter(keep), kept + [last])
-      prove every at in 0..=kept.size { identical((kept + [last])[..at], kept[..at]) }
-    }
+    if keep(last) { more_links_connect_more(kept, earlier) }
   }
 }

@@ -11,10 +11,7 @@ pub proof fn weights_are_ordered<W: Owned>(order: Order<W>, x: W, y: W, z: W) {
   claim not (order.is_better(x, y) and order.is_better(y, x))
   claim if order.is_better(x, z) { order.is_better(x, y) or order.is_better(y, z) }
 
-  unfold is_total(order)
   prove is_total_on(order, x, y, z) and is_total_on(order, z, y, x)
-  unfold is_total_on(order, x, y, z)
-  unfold is_total_on(order, z, y, x)
 }
 
 pub proof fn links_are_ordered<W: Owned>(order: Order<W>, x: Link<W>, y: Link<W>, z: Link<W>) {
@@ -38,15 +35,6 @@ pub proof fn stable_sort_ascends<W: Owned>(order: Order<W>, sorted: [Link<W>], g
   require is_total(order), can_rank_all(order, graph), every at, edge in graph { edge.index == at }
   require is_stable_sort(order, sorted, graph)
   claim is_ascending(order, sorted)
-
-  prove every late in 0..sorted.size {
-    every early in 0..late {
-      order.precedes(sorted[early], sorted[late])
-        and not order.precedes(sorted[late], sorted[early])
-    }
-  } by {
-    tied_items_kept_order(sorted, graph, early, late, (x, y) => order.is_better(x.weight, y.weight))
-  }
 }
 
 // The order of the links doesn't matter to what they cover.
@@ -65,19 +53,6 @@ pub proof fn more_links_cover_more<W: Owned>(
 pub proof fn can_be_sorted<W: Owned>(order: Order<W>, graph: [Link<W>]) {
   require is_total(order), can_rank_all(order, graph)
   claim is_strict_weak_order(graph, (x, y) => order.is_better(x.weight, y.weight))
-
-  prove every x in graph {
-    every y in graph {
-      every z in graph {
-        not (order.is_better(x.weight, y.weight) and order.is_better(y.weight, x.weight))
-          and if order.is_better(x.weight, z.weight) {
-            order.is_better(x.weight, y.weight) or order.is_better(y.weight, z.weight)
-          }
-      }
-    }
-  } by {
-    weights_are_ordered(order, x.weight, y.weight, z.weight)
-  }
 }
 
 // In links that are in order, those that are worse than a threshold come last.
@@ -87,14 +62,6 @@ pub proof fn worse_links_come_last<W: Owned>(order: Order<W>, links: [Link<W>], 
     is_ascending(order, links),
     order.can_rank(threshold)
   claim links.is_partitioned(link => not order.is_better(threshold, link.weight))
-
-  prove every late, link in links {
-    every early in 0..late {
-      order.is_better(threshold, link.weight) or not order.is_better(threshold, links[early].weight)
-    }
-  } by {
-    weights_are_ordered(order, threshold, link.weight, links[early].weight)
-  }
 }
 
 pub proof fn good_links_come_first<W: Owned>(order: Order<W>, links: [Link<W>], threshold: W) {
@@ -104,22 +71,6 @@ pub proof fn good_links_come_first<W: Owned>(order: Order<W>, links: [Link<W>], 
   claim identical(good, links[..good.size])
 
   if links.last() is some(last) and order.is_better(threshold, last.weight) {
-    prove identical(links, links[..links.size - 1] + [last])
     good_links_come_first(order, links[..links.size - 1], threshold)
-  }
-}
-
-// A link that precedes the best so far is the new best.
-pub proof fn best_so_far<W: Owned>(order: Order<W>, links: [Link<W>], best: Int, at: Int) {
-  require is_total(order), can_rank_all(order, links), 0 <= best < at < links.size
-  require every seen in 0..at { not order.precedes(links[seen], links[best]) }
-  claim if order.precedes(links[at], links[best]) {
-    every seen in 0..=at { not order.precedes(links[seen], links[at]) }
-  } by {
-    prove every seen in 0..=at { not order.precedes(links[seen], links[at]) } by {
-      links_are_ordered(order, links[seen], links[best], links[at])
-      links_are_ordered(order, links[best], links[at], links[at])
-      links_are_ordered(order, links[at], links[at], links[at])
-    }
   }
 }

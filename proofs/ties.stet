@@ -19,22 +19,10 @@ pub proof fn best_links_close_no_cycle<W: Owned>(
     earlier = sorted[..sorted.size - 1]
     if links.size > 0 and identical(links[links.size - 1], last) {
       rest = links[..links.size - 1]
-      prove identical(links, rest + [last])
-      prove are_among(rest, earlier)
-      prove every edge in earlier {
-        identical(up_to(order, links, edge), up_to(order, rest, edge))
-      }
-
-      prove every at, link in rest { identical(rest[..at], links[..at]) }
       best_links_close_no_cycle(order, rest, earlier)
     } else {
-      prove are_among(links, earlier)
       best_links_close_no_cycle(order, links, earlier)
       parts.more_links_connect_more(up_to(order, links, last), links)
-      prove covers(order, links, last)
-      prove connects(links, last.a, last.b)
     }
-  } else {
-    prove links.size == 0
   }
 }

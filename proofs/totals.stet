@@ -33,7 +33,6 @@ pub proof fn best_links_span_at<W: Owned>(
     }
 
     parts.more_links_connect_more(up_to(order, links, edge), kept)
-    prove covers(order, links, edge)
   }
 }
 
@@ -87,12 +86,6 @@ pub proof fn counts_by_cost(order: Order<Int>, links: [Link<Int>], limit: Int) {
   }
 
   claim no_worse_than(order, links, threshold).size == count_within(links, order.goal, limit)
-
-  count_same(
-    links,
-    link => not order.is_better(threshold, link.weight),
-    link => cost(order.goal, link.weight) <= limit,
-  )
 }
 
 // Lowering the floor by 1 saves 1 on each link that's under it, so whoever has more of those saves
@@ -117,10 +110,9 @@ pub proof fn more_cheap_links_cost_less(
   if floor < highest {
     more_cheap_links_cost_less(ours, theirs, goal, floor + 1, highest)
     raising_the_floor(ours, goal, floor)
+
+    // The step compares what each of the two saves.
     raising_the_floor(theirs, goal, floor)
-  } else {
-    sum_bounds(ours, link => max(cost(goal, link.weight), floor), floor, floor)
-    sum_bounds(theirs, link => max(cost(goal, link.weight), floor), floor, floor)
   }
 }
 
