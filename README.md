@@ -56,18 +56,40 @@ A weight that isn't at most itself is refused, which catches both a NaN and a `<
 Groups have `members`, which lists each group's items, and `group_of`, which gives each item's group. Items ascend within a group, and groups are in the order of their first items.
 
 ## Cost
-- **An edge list** takes one sort of the edges, and then close to linear time. In bench/main.stet, five million edges among a million items take about 1 s, which is four or five times as long as sorting them. Graphs with ten or more edges for each item take two or three times as long as the sort, and one with millions of items but only one edge for each, about 14 times, mostly in cache misses.
-- **A distance function** takes quadratic time and linear memory. 30,000 points in a plane take about 1.2 s, and 120,000 numbers about 35 s and 16 MB.
+- **An edge list** takes one sort of the edges, and then close to linear time. In all, that's about 1.5 times as long as the sort with 1,000 edges for each item, 2 times with 10 for each, and 4 times on a grid of 1,000 by 1,000. With 2 million items and one random edge for each, it's 8 to 10 times (about 1.5 s), mostly in cache misses. bench/main.stet times some others.
+- **A distance function** takes quadratic time and linear memory. 30,000 points in a plane take 1 to 2 s, and 120,000 numbers about 35 s and 16 MB.
 - **Groups** take linear time. **A path** takes time in proportion to its length, or if there's none, to the depth of the two trees.
 
 ## What's proved
-- An edge list is refused exactly when an edge has an unknown end or a weight that isn't at most itself. Otherwise each link is the edge that its index names.
-- A distance function that isn't refused gives a single tree over all the items, if there are any.
-- A path goes from its start to its end by the forest's links, and its `worst` is the one of them that comes last in `links`. If the forest's links connect two items, a path is found. The call is refused exactly when an item doesn't exist.
-- In any groups, each item is in exactly one, none is empty, and `members` and `group_of` agree.
-- `split_into` is refused exactly when the count is below the number of trees or above the number of items. Otherwise it gives that many groups, and separates the ends of just the last links.
-- `groups_at` separates the ends of just the links that are worse than the threshold, given that `links` is in order.
+Here "the graph" is your edges, or for a distance function, an edge for each pair in the order above, with that pair's distance as its weight. proved.stet states these rules, and meaning.stet defines their words.
 
-The proofs are checked for the weight types that this package's own programs use, including Int and F64, and for their distance functions. They rely on a forest's links having no cycle, which is checked each time that one is made.
+**The forest**
+- Its links are edges of the graph, with the right ends, weights and indexes. They connect everything that the graph does and have no cycle, and `tree_count()` is the graph's number of parts.
+- They're exactly the edges, in the same order, that stably sorting the graph and keeping each one that closes no cycle would give.
+- With Int weights in their own order, no other spanning forest has a better total. In any order, none has more links that are at least as good as a given weight.
 
-**Only tested:** that Prim's algorithm picks the best links, breaks ties as above and lists them in order, and so that paths and groups are right for the *original graph*. The tests compare all of these with a plain model, on generated graphs, and compare the links on thousands of small graphs and with another library's at 300,000 items. Also only tested are the comparison of two weights for each goal, the refusal of a NaN distance, and the order of groups. The costs are measured.
+**Paths**
+- You get one exactly when the graph connects the two items, and it goes from its start to its end by the graph's edges.
+- No route through the graph has a better worst edge, and `worst` is the path's worst link, or the latest of those that tie.
+
+**Groups**
+- Each item is in exactly one, none is empty, `members` and `group_of` agree, and both are in the order given above.
+- In `groups_at`, two items share a group exactly when the graph's edges that are no worse than the threshold connect them.
+- `split_into` gives exactly that many groups, which are what the forest connects without its last links.
+
+**Refusals**
+- An edge list is refused exactly when an edge has an unknown end or a weight that isn't at most itself. A distance function is refused exactly when, for some pair, it fails or gives such a weight, and `BadDistance` names such a pair.
+- A path is refused exactly when an item doesn't exist, and a threshold exactly when it isn't at most itself. A count is refused exactly when it's below the number of trees or above the number of items, and the failure has that range.
+
+**Where the proofs stop**
+- An order of your own has to be total, and a distance function has to have no effects. Nothing checks either.
+- A generic function is proved for the types that this package gives it. That each call makes the best forest is proved for Int and F64 weights. What follows from that for ties, totals, paths and groups is proved for Int. For a distance function, it's proved for any table of Int distances, and for the functions in the demo, the benchmark and the scripts.
+- They're about calls that return, and don't rule out a panic. They assume the claims of Stet's standard library, such as that its sort is stable.
+
+**Checked at run time:** that a new forest's trees have no cycle, which the proofs then rely on, and some indexes and sums. One that failed would panic, and not give a wrong answer.
+
+**Only tested**
+- That valid input doesn't panic. The tests compare forests, paths and groups with a plain model, on generated graphs, and compare the links on thousands of small graphs and with another library's at 300,000 items.
+- Other types of weight, such as Text and tuples, which edge or item a failure names, and the failures' messages.
+- That a distance function is called once for each pair, and that a path visits no item twice.
+- The costs. tests/memory.tests limits the bytes that a call allocates, to 300 for each item of a distance function. test/costs.stet fails if making a forest takes two or three times as long as it does now, against a sort or a bare loop over the pairs. The time that paths and groups take is only measured.
