@@ -26,3 +26,10 @@ test "an edge list takes memory in proportion to its items and edges" {
   bytes = sim.bytes_allocated(() => { _ = spanning.of_edges(item_count, edges) })
   expect bytes <= 200 * item_count + 100 * edge_count
 }
+
+test "an item that can't be reached from the end of a long line is found out at once" {
+  size = 10_000
+  forest = spanning.of_edges(size + 1, List.filled_by(size - 1, at => Edge(at, at + 1, 1)))
+  bytes = sim.bytes_allocated(() => { expect forest.bottleneck_path(size - 1, size) is none })
+  expect bytes <= 500
+}
