@@ -1,6 +1,7 @@
-// Checks each call's time against a yardstick that's timed in the same run: a sort of the edges, or
-// a bare loop over the pairs. It uses CPU time, and the best of a few tries, so that other work on
-// the machine matters little. Each limit is two to three times what was measured.
+// Checks each call's time against a yardstick that's timed in the same run: a sort of the edges, a
+// bare loop over the pairs, or making the forest. It uses CPU time, and the best of a few tries, so
+// that other work on the machine matters little. Each limit for making a forest is two to three
+// times what was measured.
 import random
 import spanning { Edge }
 import unix { Process }
@@ -13,7 +14,7 @@ fn cpu_micros() -> Int {
 }
 
 // Each of the two returns a number, which is printed so that the compiler can't drop its work.
-fn compare<E>(what: Str, limit: F64, yardstick: fn() -> Int, work: fn() -> Int fails E) {
+fn compare<E>(what: Str, limit: F64, yardstick: fn() -> Int fails E, work: fn() -> Int fails E) {
   var best = F64.infinity(), checksum = 0
   for _ in 0..3 {
     start = cpu_micros()
@@ -77,6 +78,29 @@ fn check_distances(edit rng: random.Rng, limit: F64, item_count: Size) {
   )
 }
 
+// The even items make one line and the odd ones another, which are as deep as trees can be. A short
+// answer for every item should cost about what the forest did, and so should its groups. Code that
+// climbed a tree for each item would take hundreds of times as long.
+fn check_questions(edit rng: random.Rng, limit: F64, item_count: Size) {
+  edges = List.filled_by(item_count - 2, at => Edge<F64>(at, at + 2, rng.float()))
+  forest = spanning.of_edges(item_count, edges)
+  for (what, step) in [("empty paths", 0), ("missing paths", 1), ("paths of one link", 2)] {
+    compare(
+      what,
+      limit,
+      () => spanning.of_edges(item_count, edges).links.size,
+      () => edges.count(edge => forest.bottleneck_path(edge.a, edge.a + step) is none),
+    )
+  }
+
+  compare(
+    "groups",
+    limit,
+    () => spanning.of_edges(item_count, edges).links.size,
+    () => forest.groups_at(0.5).members.size + forest.split_into(2).members.size,
+  )
+}
+
 fn main() {
   var rng = random.new(1)
   check_random(edit rng, 4.0, 2000, 2_000_000)
@@ -84,4 +108,5 @@ fn main() {
   check_edges("a grid of 1,000 by 1,000", 9.0, 1_000_000, grid_edges(edit rng, 1000))
   check_random(edit rng, 20.0, 2_000_000, 2_000_000)
   check_distances(edit rng, 10.0, 10_000)
+  check_questions(edit rng, 10.0, 30_000)
 }

@@ -33,3 +33,32 @@ test "an item that can't be reached from the end of a long line is found out at 
   bytes = sim.bytes_allocated(() => { expect forest.bottleneck_path(size - 1, size) is none })
   expect bytes <= 500
 }
+
+// Each item hangs from one of the `reach` before it, or now and then starts a tree. So a short
+// reach makes deep trees, and a long one makes bushy ones.
+fn random_trees(edit rng: random.Rng, item_count: Size, reach: Size) -> List<Edge<Int>> {
+  var edges = List<Edge<Int>>()
+  for item in 1..item_count {
+    parent = item - 1 - rng.below(min(reach, item))
+    if rng.below(200) > 0 { edges.push(Edge(parent, item, rng.below(9))) }
+  }
+
+  edges
+}
+
+test "a path takes memory in proportion to its length, whatever the forest" (seed: u32) {
+  var rng = random.new(seed)
+  item_count = 600
+  forest = spanning.of_edges(item_count, random_trees(edit rng, item_count, each(1, 3, 600)))
+  for _ in 0..20 {
+    start = rng.below(item_count)
+    for end in [start, max(start - 1, 0), rng.below(item_count)] {
+      var length = 0
+      bytes = sim.bytes_allocated(() => {
+        if forest.bottleneck_path(start, end) is some(path) { length = path.links.size }
+      })
+
+      expect bytes <= 500 + 200 * length
+    }
+  }
+}
