@@ -58,7 +58,7 @@ Groups have `members`, which lists each group's items, and `group_of`, which giv
 ## Cost
 - **An edge list** takes one sort of the edges, and then close to linear time. In all, that's about 1.5 times as long as the sort with 1,000 edges for each item, 2 times with 10 for each, and 4 times on a grid of 1,000 by 1,000. With 2 million items and one random edge for each, it's 8 to 10 times (about 1.5 s), mostly in cache misses. bench/main.stet times some others.
 - **A distance function** takes quadratic time and linear memory. 30,000 points in a plane take 1 to 2 s, and 120,000 numbers about 35 s and 16 MB.
-- **Groups** take linear time. **A path** takes time in proportion to its length, or if there's none, to the depth of the two trees.
+- **Groups** take linear time. **A path** takes time in proportion to its length, or constant time if there's none.
 
 ## What's proved
 Here "the graph" is your edges, or for a distance function, an edge for each pair in the order above, with that pair's distance as its weight. proved.stet states these rules, and meaning.stet defines their words.
@@ -92,4 +92,4 @@ Here "the graph" is your edges, or for a distance function, an edge for each pai
 - That valid input doesn't panic. The tests compare forests, paths and groups with a plain model, on generated graphs, and compare the links on thousands of small graphs and with another library's at 300,000 items.
 - Other types of weight, such as Text and tuples, which edge or item a failure names, and the failures' messages.
 - That a distance function is called once for each pair, and that a path visits no item twice.
-- The costs. tests/memory.tests limits the bytes that a call allocates, to 300 for each item of a distance function. test/costs.stet fails if making a forest takes two or three times as long as it does now, against a sort or a bare loop over the pairs. The time that paths and groups take is only measured.
+- The costs. tests/memory.tests limits the bytes that making a forest or finding a path allocates, such as to 300 for each item of a distance function. test/costs.stet fails if making a forest takes two or three times as long as it does now, against a sort or a bare loop over the pairs. It also fails if groups, or a short or missing path for every item, take far longer than making the forest.

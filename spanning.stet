@@ -184,8 +184,8 @@ UnknownItem is Shown {
 }
 
 // Returns a path whose worst edge is as good as that of any path in the original graph, or none if
-// the items aren't connected. It takes time in proportion to the path's length, or if there's none,
-// to the depth of the two trees.
+// the items aren't connected. It takes time in proportion to the path's length, or constant time if
+// there's none.
 pub fn Forest.bottleneck_path<W: Owned + Copy>(self, start: Int, end: Int) -> BottleneckPath<W>?
     fails UnknownItem {
   claim fails == not (0 <= start < @item_count and 0 <= end < @item_count)

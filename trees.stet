@@ -16,10 +16,16 @@ pub type Trees {
   pub readonly positions: List<Size?>,
   // For each turn, the position of the stem that grew then.
   arrivals: List<Size>,
+  // For each item, the root of its tree.
+  roots: List<Size>,
 }
-  where stems.size <= positions.size,
+  where stems.size <= positions.size and roots.size == positions.size,
     every item, found in positions {
-      if found is some(position) { position < stems.size and stems[position].item == item }
+      if found is some(position) {
+        position < stems.size and stems[position].item == item
+      } else {
+        roots[item] == item
+      }
     },
     every turn, position in arrivals { position < stems.size and stems[position].turn == turn },
     every position, stem in stems {
@@ -28,6 +34,7 @@ pub type Trees {
         and stem.turn < arrivals.size
         and arrivals[stem.turn] == position
         and stem.parent < positions.size
+        and roots[stem.item] == roots[stem.parent]
         // A parent joins before its children, so there's no cycle.
         and if positions[stem.parent] is some(above) { stems[above].turn < stem.turn }
     }
@@ -45,7 +52,10 @@ pub fn Trees.new<W: Owned>(item_count: Size, branches: [Branch<W>]) -> Trees {
     Stem { item, parent: if link.a == item { link.b } else { link.a }, turn }
   })
 
-  Trees { stems, positions, arrivals }
+  var roots = List<Size>.filled_by(item_count, item => item)
+  for position in arrivals { roots[stems[position].item] = roots[stems[position].parent] }
+
+  Trees { stems, positions, arrivals, roots }
 }
 
 // When an item joined its tree. A root comes before all the others.
@@ -150,6 +160,14 @@ pub spec fn Trees.root(self, item: Int) -> Int {
   @leader(item, @stems.size)
 }
 
+proof fn root_is_stored(trees: Trees, item: Int) {
+  require 0 <= item < trees.positions.size
+  decreases trees.turn(item) + 1
+  claim trees.roots[item] == trees.root(item)
+
+  if trees.positions[item] is some(position) { root_is_stored(trees, trees.stems[position].parent) }
+}
+
 // Returns the only path between two items, or none if they're in different trees.
 pub fn Trees.walk(self, start: Size, end: Size) -> Walk? {
   proved require start < @positions.size and end < @positions.size
@@ -159,6 +177,11 @@ pub fn Trees.walk(self, start: Size, end: Size) -> Walk? {
   }
 
   claim terminates
+  claim never panics
+
+  proof root_is_stored(self, start)
+  proof root_is_stored(self, end)
+  if @roots[start] != @roots[end] { return none }
 
   var front = Walk { items: [start], positions: [] }, back = Walk { items: [end], positions: [] }
   var a = start, b = end
@@ -175,11 +198,11 @@ pub fn Trees.walk(self, start: Size, end: Size) -> Walk? {
     decreases @turn(a) + @turn(b) + 2
 
     if @turn(a) >= @turn(b) {
-      position = try @positions[a]
+      position = @positions[a] else panic("a tree has only one root")
       a = @stems[position].parent
       front.step(position, a)
     } else {
-      position = try @positions[b]
+      position = @positions[b] else panic("a tree has only one root")
       b = @stems[position].parent
       back.step(position, b)
     }
