@@ -78,8 +78,8 @@ Here "the graph" is your edges, or for a distance function, an edge for each pai
 - `split_into` gives exactly that many groups, which are what the forest connects without its last links.
 
 **Refusals**
-- An edge list is refused exactly when an edge has an unknown end or a weight that isn't at most itself. A distance function is refused exactly when, for some pair, it fails or gives such a weight, and `BadDistance` names such a pair.
-- A path is refused exactly when an item doesn't exist, and a threshold exactly when it isn't at most itself. A count is refused exactly when it's below the number of trees or above the number of items, and the failure has that range.
+- An edge list is refused exactly when an edge has an unknown end or a weight that isn't at most itself, and the failure names the first such edge. A distance function is refused exactly when, for some pair, it fails or gives such a weight, and `BadDistance` names such a pair.
+- A path is refused exactly when an item doesn't exist, and the failure names it. A threshold is refused exactly when it isn't at most itself. A count is refused exactly when it's below the number of trees or above the number of items, and the failure has that range.
 
 **Where the proofs stop**
 - An order of your own has to be total, and a distance function has to have no effects. Nothing checks either.
@@ -90,6 +90,6 @@ Here "the graph" is your edges, or for a distance function, an edge for each pai
 
 **Only tested**
 - That valid input doesn't panic. The tests compare forests, paths and groups with a plain model, on generated graphs, and compare the links on thousands of small graphs and with another library's at 300,000 items.
-- Other types of weight, such as Text and tuples, which edge or item a failure names, and the failures' messages.
+- Other types of weight, such as Text and tuples, and the failures' messages.
 - That a distance function is called once for each pair, and that a path visits no item twice.
 - The costs. tests/memory.tests limits the bytes that making a forest or finding a path allocates, such as to 300 for each item of a distance function. test/costs.stet fails if making a forest takes two or three times as long as it does now, against a sort or a bare loop over the pairs. It also fails if groups, or a short or missing path for every item, take far longer than making the forest.

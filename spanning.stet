@@ -76,11 +76,21 @@ pub fn of_edges_with<W: Owned + Copy>(
   take is_at_most: fn(W, W) -> Bool,
   goal: Goal = :minimum,
 ) -> Forest<W> fails BadEdge {
-  claim fails == edges.any(edge => {
+  spec first_bad = edges.find_where(edge => {
     not (0 <= edge.a < item_count
       and 0 <= edge.b < item_count
-      and is_at_most(edge.weight, edge.weight))
+      and (old is_at_most)(edge.weight, edge.weight))
   })
+
+  claim fails == (first_bad is not none)
+  claim if fails :unknown_end(index) {
+    first_bad == index
+      and not (0 <= edges[index].a < item_count and 0 <= edges[index].b < item_count)
+  }
+
+  claim if fails :unordered_weight(index) {
+    first_bad == index and not is_at_most(edges[index].weight, edges[index].weight)
+  }
 
   claim if succeeds {
     result.item_count == item_count and every link in result.links { link.is_from(edges) }
@@ -189,6 +199,10 @@ UnknownItem is Shown {
 pub fn Forest.bottleneck_path<W: Owned + Copy>(self, start: Int, end: Int) -> BottleneckPath<W>?
     fails UnknownItem {
   claim fails == not (0 <= start < @item_count and 0 <= end < @item_count)
+  claim if fails UnknownItem { item } {
+    (item == start or item == end) and not 0 <= item < @item_count
+  }
+
   claim if succeeds and result is some(path) { @has_path(path, start, end) }
   claim if succeeds and result is some(path) { @names_its_worst(path) }
   claim if succeeds and result is none {

@@ -50,6 +50,12 @@ test "a NaN is refused, even on a loop or inside a tuple" {
   expect spanning.of_edges(2, [Edge(0, 1, (1, nan))]) fails :unordered_weight(0)
 }
 
+test "of several bad edges, the first is named" {
+  nan = 0.0 / 0.0
+  expect spanning.of_edges(2, [Edge(0, 1, nan), Edge(0, 2, 1.0)]) fails :unordered_weight(0)
+  expect spanning.of_edges(2, [Edge(0, 2, 1.0), Edge(0, 1, nan)]) fails :unknown_end(0)
+}
+
 fn matches_kruskal(graph: Graph, goal: Goal) -> Bool {
   spanning.of_edges(graph.item_count, graph.edges, goal).links == model.kruskal(graph, goal)
 }
