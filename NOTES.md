@@ -6,6 +6,11 @@
   each item, 4 times on a large grid, and 8 to 10 times with millions of items and one random edge
   for each. There, half the time goes to Prim's steps waiting for memory, one after another. If that's
   too far from a sort, Kruskal's algorithm gives the same links, but the spec names Prim's.
+- **Should an order of the caller's own be checked further?** The spec asks for a total one, and
+  only "each weight is at most itself" is checked. With a tolerance, or one that lets a NaN tie with
+  everything, the forest can be far from the best with no warning: of parallel edges of 9, NaN and
+  1 km, such an order keeps the 9. A full check takes quadratic time, and refusing every NaN would
+  rule out orders that give it a proper place. So README.md warns of both slips.
 - **Which pair of items is "earlier"?** Pairs are taken in dictionary order: (0, 1), (0, 2), …,
   (1, 2), (1, 3) and so on. The other reading, (0, 1), (0, 2), (1, 2), (0, 3), wasn't chosen.
 - **Is an edge exactly at the threshold kept?** Yes, since the spec removes only "worse" edges.
@@ -23,6 +28,6 @@
    every item is in exactly one group.
 5. If I ask for a number of groups, I get exactly that many, or am told which numbers are possible.
 6. Input with no right answer, such as an item that doesn't exist or a NaN, is refused, and never
-   gives me a wrong answer.
+   gives me a wrong answer. If I bring my own order, it's up to me that it's total.
 7. An edge list costs me about as much as sorting it, and a distance function takes quadratic time
    and linear memory.

@@ -31,7 +31,7 @@ Each finds a minimum forest, unless you add `:maximum` as its last argument. The
 
 **Ties** go to the earlier edge, or the earlier pair in the order (0, 1), (0, 2), …, (1, 2), (1, 3) and so on. So the forest is exactly what stably sorting the edges and keeping each one that closes no cycle would give.
 
-**Weights** can be numbers, Text, tuples or anything else that has `<=`. They're only compared, and never added. For another type or order, pass a named function that acts as `<=` does:
+**Weights** can be numbers, Text, tuples or anything else that has `<=`, as long as they can be copied and own their data (a Text, and not a Str). They're only compared, and never added. For another type or order, pass a named function that acts as `<=` does:
 
 ```stet
 type Road = paved | gravel | mud
@@ -42,7 +42,9 @@ fn smoothest(roads: [Edge<Road>]) -> spanning.Forest<Road> {
   spanning.of_edges_with(10, roads, is_no_rougher)
 }
 ```
-A weight that isn't at most itself is refused, which catches both a NaN and a `<` written for `<=`. Beyond that, it's up to you that the order is total and the distance is symmetric.
+A weight that isn't at most itself is refused, which catches a `<` written for `<=`, and a NaN that's compared by `<=`. Beyond that, it's up to you that the order is total and the distance is symmetric. If the order isn't total, you get a spanning forest that may be far from the best, with no warning. Two easy slips do that:
+- A tolerance, as in `a <= b + 0.1`. Round the weights instead.
+- Calling two floats tied when neither is `<` the other, which lets a NaN tie with everything. Compare tuples instead, as in `(a.km, a.hops) <= (b.km, b.hops)`.
 
 ## Using a forest
 | Call | What it gives | It fails with |
@@ -91,5 +93,6 @@ Here "the graph" is your edges, or for a distance function, an edge for each pai
 **Only tested**
 - That valid input doesn't panic. The tests compare forests, paths and groups with a plain model, on generated graphs, and compare the links on thousands of small graphs and with another library's at 300,000 items.
 - Other types of weight, such as Text and tuples, and the failures' messages.
+- That an order that isn't total still gives a spanning forest.
 - That a distance function is called once for each pair, and that a path visits no item twice.
 - The costs. tests/memory.tests limits the bytes that making a forest or finding a path allocates, such as to 300 for each item of a distance function. test/costs.stet fails if making a forest takes two or three times as long as it does now, against a sort or a bare loop over the pairs. It also fails if groups, or a short or missing path for every item, take far longer than making the forest.

@@ -1,3 +1,4 @@
+import random
 import spanning { Edge, Goal }
 import ./model { Sketch }
 
@@ -30,4 +31,35 @@ fn is_less(a: Int, b: Int) -> Bool { a < b }
 
 test "an order that's strict by mistake is refused" {
   expect spanning.of_edges_with(2, [Edge(0, 1, 5)], is_less) fails :unordered_weight(0)
+}
+
+fn is_no_farther(a: F64, b: F64) -> Bool { b.is_nan() or a <= b }
+
+test "an order may give NaN a place of its own" {
+  edges = [Edge(0, 1, 0.0 / 0.0), Edge(0, 1, 9.0), Edge(1, 2, 0.0 / 0.0)]
+  forest = spanning.of_edges_with(3, edges, is_no_farther)
+  expect forest.links.map(link => link.index) == [1, 2]
+  expect forest.groups_at(F64.infinity()).members == [[0, 1], [2]]
+}
+
+// Any way at all of comparing the weights 0 to 4, in which each is at most itself.
+fn is_marked(a: Int, b: Int, marks: u32) -> Bool { a == b or ((marks >> (5 * a + b)) & 1) == 1 }
+
+// No forest is best in such an order, but the caller's slip mustn't cause a panic or lose an item.
+test "an order that isn't total still gives a spanning forest" (seed: u32, marks: u32, goal: Goal) {
+  var rng = random.new(seed)
+  item_count = 1 + rng.below(30)
+  edges = List.filled_by(rng.below(90), _ => {
+    Edge<Int>(rng.below(item_count), rng.below(item_count), rng.below(5))
+  })
+
+  forest = spanning.of_edges_with(item_count, edges, is_marked(_, _, marks), goal)
+  expect forest.split_into(forest.tree_count()) == model.groups(item_count, edges)
+  expect forest.groups_at(2).group_of.size == item_count
+
+  // This distance gives another answer each time, so it isn't symmetric either.
+  items = List.filled(item_count, 0)
+  tree =
+    spanning.of_distances_with(items, (_, _) => Int(rng.below(5)), is_marked(_, _, marks), goal)
+  expect model.components(item_count, model.as_edges(tree.links)).all(label => label == 0)
 }
