@@ -85,7 +85,7 @@ Here "the graph" is your edges, or for a distance function, an edge for each pai
 
 **Where the proofs stop**
 - An order of your own has to be total, and a distance function has to have no effects. Nothing checks either.
-- A generic function is proved for the types that this package gives it. That each call makes the best forest is proved for Int and F64 weights. What follows from that for ties, totals, paths and groups is proved for Int. For a distance function, it's proved for any table of Int distances, and for the functions in the demo, the benchmark and the scripts.
+- A generic function is proved for the types that this package gives it. Those are Int and F64 weights, except that the best total is only for Int. That a distance function gives the best tree is proved for any table of Int distances, and for the functions in the demo, the benchmark and the scripts.
 - They're about calls that return, and don't rule out a panic. They assume the claims of Stet's standard library, such as that its sort is stable.
 
 **Checked at run time:** that a new forest's trees have no cycle, which the proofs then rely on, and some indexes and sums. One that failed would panic, and not give a wrong answer.

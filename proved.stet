@@ -265,3 +265,37 @@ fn look_up(rows: [List<Int?>], a: Size, b: Size) -> Int {
   entry = row.get(b) else fail NoDistance {}
   entry else fail NoDistance {}
 }
+
+// A generic rule is only proved for the types that it's used with, so this uses each one with both.
+pub proof fn rules_hold_for_ints_and_floats(ints: Forest<Int>, floats: Forest<F64>, item: Size) {
+  claim true
+
+  // Without this, the rules would be proved only for floats.
+  use_each_rule(ints, [], [], item, 0)
+
+  // Without this, they'd be proved only for Ints.
+  use_each_rule(floats, [], [], item, 0.0)
+}
+
+proof fn use_each_rule<W: Owned + Copy>(
+  forest: Forest<W>,
+  graph: [Link<W>],
+  other: [Link<W>],
+  item: Size,
+  weight: W,
+) {
+  spec order = forest.ordering()
+  claim true
+
+  // Each call has its rule proved for W, and for all arguments, not just these.
+  if forest.is_best_for(graph) and order.can_rank(weight) {
+    forest_spans_the_graph(forest, graph)
+    if is_spanning_forest(other, graph) { no_forest_is_better(forest, graph, other, weight) }
+    if is_stable_sort(order, other, graph) { ties_go_to_the_earlier_edge(forest, graph, other) }
+    paths_follow_the_graph(forest, graph, item, item)
+    no_route_has_a_better_worst_edge(forest, graph, [], item, item, weight)
+    worst_is_the_worst(forest, graph, item, item)
+    groups_are_the_parts_at_a_threshold(forest, graph, weight)
+    each_part_has_one_tree(forest, graph)
+  }
+}
