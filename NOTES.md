@@ -4,8 +4,10 @@
 - **How close to a sort is "about as much as sorting"?** An edge list takes one sort and then close
   to linear time, so it grows as a sort does. But it takes about twice as long with ten edges for
   each item, 4 times on a large grid, and 8 to 10 times with millions of items and one random edge
-  for each. There, half the time goes to Prim's steps waiting for memory, one after another. If that's
-  too far from a sort, Kruskal's algorithm gives the same links, but the spec names Prim's.
+  for each. There, half the time goes to Prim's steps waiting for memory, one after another. Those
+  steps take as long when the sort has little to do, so it's about 20 times for 10 million edges that
+  are already in order, and 65 times for 2 million that all tie. If that's too far from a sort,
+  Kruskal's algorithm gives the same links, but the spec names Prim's.
 - **Should an order of the caller's own be checked further?** The spec asks for a total one, and
   only "each weight is at most itself" is checked. With a tolerance, or one that lets a NaN tie with
   everything, the forest can be far from the best with no warning: of parallel edges of 9, NaN and

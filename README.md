@@ -24,7 +24,7 @@ demo/main.stet is a longer example, which plans a cable network and gathers simi
 | Call | What it does | It fails with |
 |-|-|-|
 | `of_edges(item_count, edges)` | Finds the best tree for each connected part. Loops and parallel edges are fine. | `BadEdge`, for an end that isn't an item or a weight that can't be ordered |
-| `of_distances(items, distance)` | Finds the best tree over all the items. It calls `distance` once for each pair, with the earlier item first. | `BadDistance`, for one that can't be ordered, or `distance`'s own failure |
+| `of_distances(items, distance)` | Finds the best tree over all the items. It calls `distance` once for each pair, with the earlier item first. | `BadDistance`, for one that can't be ordered, or `distance`'s own failure, unchanged |
 | `of_edges_with(item_count, edges, is_at_most)`, `of_distances_with(items, distance, is_at_most)` | The same, in an order of your own. | The same |
 
 Each finds a minimum forest, unless you add `:maximum` as its last argument. Then heavier edges are the better ones, for paths and groups too.
@@ -58,7 +58,8 @@ A weight that isn't at most itself is refused, which catches a `<` written for `
 Groups have `members`, which lists each group's items, and `group_of`, which gives each item's group. Items ascend within a group, and groups are in the order of their first items.
 
 ## Cost
-- **An edge list** takes one sort of the edges, and then close to linear time. In all, that's about 1.5 times as long as the sort with 1,000 edges for each item, 2 times with 10 for each, and 4 times on a grid of 1,000 by 1,000. With 2 million items and one random edge for each, it's 8 to 10 times (about 1.5 s), mostly in cache misses. bench/main.stet times some others.
+- **An edge list** takes one sort of the edges, and then close to linear time in the items and edges. With random weights, that's in all about 1.5 times as long as the sort with 1,000 edges for each item, 2 times with 10 for each, and 4 times on a grid of 1,000 by 1,000. With 2 million items and one random edge for each, it's 8 to 10 times (about 2 s), mostly in cache misses. Weights that are tied or already in order speed up only the sort, so the whole can then take 20 to 70 times as long as that. bench/main.stet times some others.
+- **Every item** costs time and memory, even one with no edges. So number your items from 0, and don't use large ids as their numbers.
 - **A distance function** takes quadratic time and linear memory. 30,000 points in a plane take 1 to 2 s, and 120,000 numbers about 35 s and 16 MB.
 - **Groups** take linear time. **A path** takes time in proportion to its length, or constant time if there's none.
 
@@ -80,7 +81,7 @@ Here "the graph" is your edges, or for a distance function, an edge for each pai
 - `split_into` gives exactly that many groups, which are what the forest connects without its last links.
 
 **Refusals**
-- An edge list is refused exactly when an edge has an unknown end or a weight that isn't at most itself, and the failure names the first such edge. A distance function is refused exactly when, for some pair, it fails or gives such a weight, and `BadDistance` names such a pair.
+- An edge list is refused exactly when an edge has an unknown end or a weight that isn't at most itself, and the failure names the first such edge. A distance function is refused exactly when, for some pair, it fails or gives such a weight, and `BadDistance` names such a pair (unless your function passed it on from another forest).
 - A path is refused exactly when an item doesn't exist, and the failure names it. A threshold is refused exactly when it isn't at most itself. A count is refused exactly when it's below the number of trees or above the number of items, and the failure has that range.
 
 **Where the proofs stop**
