@@ -34,6 +34,8 @@ pub fn grow<W: Owned + Copy>(
   branches = choices.map(Choice { rank, item, turn } => Branch { item, turn, link: ranked[rank] })
   proof if can_sort(order, edges) {
     links = branches.map(branch => branch.link)
+
+    // Each link is one of the ranked edges, so sorting by rank puts them in order.
     prove are_among(links, ranked)
     prove choices.strictly_sorted((x, y) => x.rank < y.rank)
     prove is_ascending(order, links)
@@ -63,6 +65,8 @@ fn rank_edges<W: Owned + Copy>(edges: [Edge<W>], order: Order<W>) -> List<Link<W
   ranked.sort_with((x, y) => order.is_better(x.weight, y.weight))
   proof if can_sort(order, edges) {
     ranking.can_be_sorted(order, numbered(edges))
+
+    // The sort is stable, so tied edges stay in the order of their indexes.
     ranking.stable_sort_ascends(order, ranked, numbered(edges))
   }
 

@@ -63,7 +63,10 @@ proof fn good_links_end_at<W: Owned>(forest: Forest<W>, threshold: W, kept: Int)
       and every link in after { forest.order.is_better(threshold, link.weight) } {
     identical(no_worse_than(forest.order, forest.links, threshold), before)
   } by {
+    // The threshold removes none of the first links.
     prove identical(no_worse_than(forest.order, before, threshold), before)
+
+    // It removes all of the others.
     prove no_worse_than(forest.order, after, threshold).size == 0
   }
 }

@@ -23,6 +23,7 @@ pub proof fn links_are_ordered<W: Owned>(order: Order<W>, x: Link<W>, y: Link<W>
   claim x.index == y.index or order.precedes(x, y) or order.precedes(y, x)
   claim if order.precedes(x, z) { order.precedes(x, y) or order.precedes(y, z) }
 
+  // Indexes only settle ties, so this follows from the order of the weights.
   weights_are_ordered(order, x.weight, y.weight, z.weight)
   weights_are_ordered(order, y.weight, z.weight, x.weight)
   weights_are_ordered(order, z.weight, x.weight, y.weight)
