@@ -1,23 +1,7 @@
 # Notes
 
 ## Open questions about the spec
-- **How close to a sort is "about as much as sorting"?** An edge list takes one sort and then close
-  to linear time, so it grows as a sort does. But it takes about twice as long with ten edges for
-  each item, 4 times on a large grid, and 8 to 10 times with millions of items and one random edge
-  for each. There, half the time goes to Prim's steps waiting for memory, one after another. Those
-  steps take as long when the sort has little to do, so it's about 20 times for 10 million edges that
-  are already in order, and 65 times for 2 million that all tie. If that's too far from a sort,
-  Kruskal's algorithm gives the same links, but the spec names Prim's.
-- **Should an order of the caller's own be checked further?** The spec asks for a total one, and
-  only "each weight is at most itself" is checked. With a tolerance, or one that lets a NaN tie with
-  everything, the forest can be far from the best with no warning: of parallel edges of 9, NaN and
-  1 km, such an order keeps the 9. A full check takes quadratic time, and refusing every NaN would
-  rule out orders that give it a proper place. So README.md warns of both slips.
-- **Which pair of items is "earlier"?** Pairs are taken in dictionary order: (0, 1), (0, 2), …,
-  (1, 2), (1, 3) and so on. The other reading, (0, 1), (0, 2), (1, 2), (0, 3), wasn't chosen.
-- **Is an edge exactly at the threshold kept?** Yes, since the spec removes only "worse" edges.
-- **What if a count falls in the middle of a tie?** The caller gets exactly that many groups, and
-  the later of the tied edges is cut first.
+None.
 
 ## Rules that must always hold
 1. My forest connects everything that my edges connect, has no cycle, and no other such forest has
@@ -33,3 +17,18 @@
    gives me a wrong answer. If I bring my own order, it's up to me that it's total.
 7. An edge list costs me about as much as sorting it, and a distance function takes quadratic time
    and linear memory.
+8. However I grow, save and restore a forest, I get exactly the one that I'd get from everything at
+   once: the same links, indexes, order, paths and groups.
+9. After a refusal or a failure, I still have the forest as it was.
+10. Adding items measures each pair that has a new item once, earlier item first, and no other pair.
+    Restoring measures nothing.
+11. A record that no forest could have given is refused with the reason, as far as the record shows
+    it. It's up to me to bring the same items, distance function and order again.
+12. Adding edges costs about as much as making a forest of the old links and the new edges, and
+    restoring about as much as making one of its links. Adding items takes time in proportion to the
+    new pairs, plus about a sort of the links, and linear memory. It's never more than a few times
+    slower than starting again.
+
+## Other rules
+- "About as much as sorting" means growing as a sort of shuffled edges does. The owner accepts the
+  times in README.md, and wants it to stay Prim's algorithm.
