@@ -30,12 +30,16 @@ pub type Forest<W: Owned> {
   // The edges that were kept, best first, and earliest first among equals.
   pub readonly links: List<Link<W>>,
   order: Order<W>,
+  source: Source,
   trees: Trees,
 }
   where trees.positions.size == item_count and trees.stems.size == links.size,
     every position, link in links {
       link.joins(trees.stems[position].item, trees.stems[position].parent)
     }
+
+// What a forest was made from. The count includes the edges that weren't kept.
+type Source = edges(count: Size) | distances
 
 // Each case holds the index of the first edge that was refused.
 pub type BadEdge = unknown_end(Size) | unordered_weight(Size)
@@ -100,12 +104,16 @@ pub fn of_edges_with<W: Owned + Copy>(
   claim if succeeds and is_total(Order { is_at_most, goal }) { result.is_best_for(numbered(edges)) }
 
   order = Order { is_at_most, goal }
-  for index, Edge { a, b, weight } in edges {
-    if not (0 <= a < item_count and 0 <= b < item_count) { fail :unknown_end(index) }
-    if not order.can_rank(weight) { fail :unordered_weight(index) }
-  }
+  check_edges(item_count, 0, edges, order)
+  assemble(item_count, sparse.grow(item_count, edges, order), order, :edges(edges.size))
+}
 
-  assemble(item_count, sparse.grow(item_count, edges, order), order)
+fn check_edges<W: Owned>(item_count: Size, first_index: Size, edges: [Edge<W>], order: Order<W>)
+    fails BadEdge {
+  for at, Edge { a, b, weight } in edges {
+    if not (0 <= a < item_count and 0 <= b < item_count) { fail :unknown_end(first_index + at) }
+    if not order.can_rank(weight) { fail :unordered_weight(first_index + at) }
+  }
 }
 
 // Finds the best tree over some items, each of which is then known by its position. The answer is
@@ -152,7 +160,7 @@ pub fn of_distances_with<T, W: Owned + Copy, E>(
   }
 
   order = Order { is_at_most, goal }
-  assemble(items.size, dense.grow(items, distance, order), order)
+  assemble(items.size, dense.grow(items, distance, order), order, :distances)
 }
 
 fn in_natural_order<W: Ordered>(a: W, b: W) -> Bool { a <= b }
@@ -166,12 +174,43 @@ fn assemble<W: Owned + Copy>(
   item_count: Size,
   branches: [Branch<W>],
   take order: Order<W>,
+  source: Source,
 ) -> Forest<W> {
   Forest {
     item_count,
     links: branches.map(branch => branch.link),
     order,
+    source,
     trees: Trees(item_count, branches),
+  }
+}
+
+// Adds some items, which are numbered on from the old ones, and some edges between any items. The
+// forest becomes what of_edges would give for all of its earlier edges, or its pairs, followed by
+// these. From then on it counts as made from edges. If this fails, the forest is unchanged.
+pub fn Forest.add_edges<W: Owned + Copy>(edit self, new_item_count: Size, edges: [Edge<W>])
+    fails BadEdge {
+  item_count: Size = @item_count + new_item_count
+  first_index = @edge_count()
+  check_edges(item_count, first_index, edges, @order)
+
+  // An edge that lost to better ones before would lose to them again, so only the links compete.
+  var candidates = List<Link<W>>()
+  candidates.reserve(@links.size + edges.size)
+  candidates.extend(@links)
+  for at, Edge { a, b, weight } in edges {
+    candidates.push(Link { index: first_index + at, a, b, weight })
+  }
+
+  branches = sparse.regrow(item_count, candidates, @order)
+  self = assemble(item_count, branches, @order, :edges(first_index + edges.size))
+}
+
+// How many edges or pairs the forest was made from.
+fn Forest.edge_count(self) -> Size {
+  match @source {
+    :edges(count) => count
+    :distances => @item_count * (@item_count - 1) / 2
   }
 }
 

@@ -27,12 +27,35 @@ pub fn grow<W: Owned + Copy>(
 
   claim terminates
 
-  ranked = rank_edges(edges, order)
+  grow_ranked(item_count, rank_edges(edges, order), order)
+}
+
+// Like grow, for edges that already have their indexes, and may be in any order.
+pub fn regrow<W: Owned + Copy>(
+  item_count: Size,
+  take candidates: List<Link<W>>,
+  order: Order<W>,
+) -> List<Branch<W>> {
+  candidates.sort_with((x, y) => order.precedes(x, y))
+  grow_ranked(item_count, candidates, order)
+}
+
+// Like grow, for edges that already have their indexes, and are best first.
+pub fn grow_ranked<W: Owned + Copy>(
+  item_count: Size,
+  ranked: [Link<W>],
+  order: Order<W>,
+) -> List<Branch<W>> {
+  spec is_ranked = is_total(order) and can_rank_all(order, ranked) and is_ascending(order, ranked)
+  claim are_among(result.map(branch => branch.link), ranked)
+  claim if is_ranked { are_best(order, result.map(branch => branch.link), ranked) }
+  claim terminates
+
   var choices = choose(item_count, ranked, proof_only(order))
   spec chosen = links_of(choices, ranked)
   choices.sort_by_int(choice => choice.rank)
   branches = choices.map(Choice { rank, item, turn } => Branch { item, turn, link: ranked[rank] })
-  proof if can_sort(order, edges) {
+  proof if is_ranked {
     links = branches.map(branch => branch.link)
 
     // Each link is one of the ranked edges, so sorting by rank puts them in order.
