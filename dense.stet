@@ -25,6 +25,14 @@ BadDistance is Shown {
 // The best link so far from the tree to an item outside it.
 type Offer<W: Owned> { item: Size, link: Link<W> }
 
+// The items that one run of Prim's algorithm joins, and the pairs that it measures. Its items are
+// the old ones in start..end, and all the new ones, and the first new one is its root. Its pairs
+// are those whose earlier item is in start..end, and whose later one is new.
+type Batch { start: Size, end: Size, first_new: Size }
+
+// Whether to measure two of the batch's items, where `a` is the earlier.
+fn Batch.measures(self, a: Size, b: Size) -> Bool { a < @end and b >= @first_new }
+
 // Returns the tree's branches, best first.
 pub fn grow<T, W: Owned + Copy, E>(
   items: [T],
@@ -44,7 +52,9 @@ pub fn grow<T, W: Owned + Copy, E>(
 
   claim terminates
 
-  var branches = choose(items, distance, order)
+  everything = Batch { start: 0, end: items.size, first_new: 0 }
+  offers = first_offers(items, 0, 1, items.size, distance, order)
+  var branches = choose(everything, offers, items, distance, order)
   spec chosen = branches
   proof if is_total(order) { branches_can_be_sorted(order, chosen) }
   branches.sort_with((x, y) => order.precedes(x.link, y.link))
@@ -60,9 +70,65 @@ pub fn grow<T, W: Owned + Copy, E>(
   branches
 }
 
+// Returns the links that may be in the tree over all the items, given the tree over the old ones:
+// that tree's own links, renumbered, and the best tree of each batch of the new pairs.
+//
+// A single run over all the items would search the old ones' offers at every step, which takes time
+// for each old pair. A batch has no more old items than new ones, so it measures about half of the
+// pairs among its items, or more.
+pub fn candidates<T, W: Owned + Copy, E>(
+  old_links: [Link<W>],
+  first_new: Size,
+  items: [T],
+  distance: fn(T, T) -> W fails E,
+  order: Order<W>,
+) -> List<Link<W>> fails BadDistance | E {
+  require first_new < items.size
+
+  var links = old_links.map(link => Link { ..link, index: pair_index(items.size, link.a, link.b) })
+  new_offers = first_offers(items, first_new, first_new + 1, items.size, distance, order)
+
+  // The first batch reaches to the end of the list, so it also has the pairs of two new items.
+  var end: Size = items.size
+  while end > 0 {
+    old_end = min(end, first_new)
+    batch = Batch { start: max(old_end - (items.size - first_new), 0), end, first_new }
+    offers = first_offers(items, first_new, batch.start, old_end, distance, order) + new_offers
+    for branch in choose(batch, offers, items, distance, order) {
+      // Every batch starts with new_offers, but only the first has those pairs as its own.
+      if branch.link.a < end { links.push(branch.link) }
+    }
+
+    end = batch.start
+  }
+
+  links
+}
+
+// Returns the links from a root to each of the items start..end.
+fn first_offers<T, W: Owned, E>(
+  items: [T],
+  root: Size,
+  start: Size,
+  end: Size,
+  distance: fn(T, T) -> W fails E,
+  order: Order<W>,
+) -> List<Offer<W>> fails BadDistance | E {
+  var offers = List<Offer<W>>()
+  for item in start..end {
+    link = measure(items, min(root, item), max(root, item), distance, order)
+    offers.push(Offer { item, link })
+  }
+
+  offers
+}
+
+// Grows a batch's tree, given the links from its root to its other items.
 // Returns the tree's branches in the order that they grew. proofs/growth.stet says why they're the
 // best.
 fn choose<T, W: Owned + Copy, E>(
+  batch: Batch,
+  take offers: List<Offer<W>>,
   items: [T],
   distance: fn(T, T) -> W fails E,
   order: Order<W>,
@@ -75,14 +141,7 @@ fn choose<T, W: Owned + Copy, E>(
   claim if fails BadDistance { a, b } { is_unordered(a, b, items, distance, order) }
   claim succeeds == can_measure_all(items, distance, order)
 
-  var offers = List<Offer<W>>(), branches = List<Branch<W>>()
-  for item in 1..items.size {
-    invariant offers.size == item - 1 and are_first_offers(offers, items, distance, order)
-    invariant every b in 1..item { can_measure(0, b, items, distance, order) }
-
-    offers.push(Offer { item, link: measure(items, 0, item, distance, order) })
-  }
-
+  var branches = List<Branch<W>>()
   spec var has_joined = range_list(0, items.size).map(item => item == 0), latest = 0
   prove every item in 1..items.size { offers[item - 1].item == item }
   while not offers.is_empty() {
@@ -132,6 +191,7 @@ fn choose<T, W: Owned + Copy, E>(
 
       a = min(newest.item, offer.item)
       b = max(newest.item, offer.item)
+      if not batch.measures(a, b) { continue }
       link = measure(items, a, b, distance, order)
       proof better_offer_is_best(offer, link, latest, had_joined, items, distance, order)
       if order.precedes(link, offer.link) { offer.link = link }

@@ -206,6 +206,36 @@ pub fn Forest.add_edges<W: Owned + Copy>(edit self, new_item_count: Size, edges:
   self = assemble(item_count, branches, @order, :edges(first_index + edges.size))
 }
 
+// Why add_items refused. `short_list` holds the size of the list, and the forest's number of items.
+pub type CantAddItems = made_from_edges | short_list(size: Size, item_count: Size)
+
+CantAddItems is Shown {
+  fn text(self) -> Text {
+    match self {
+      :made_from_edges => "items can't be added by distance to a forest that was made from edges"
+      :short_list(size, item_count) =>
+        "the list has only {size} of the forest's {item_count.with_noun("item", "items")}"
+    }
+  }
+}
+
+// Adds items to a forest that was made from distances, which becomes what of_distances would give
+// for the longer list. `items` is that whole list, with the old items first and unchanged, and
+// `distance` is the same function as before. It's called once for each pair that has a new item,
+// with the earlier item first. If this fails, the forest is unchanged.
+pub fn Forest.add_items<W: Owned + Copy, T, E>(
+  edit self,
+  items: [T],
+  distance: fn(T, T) -> W fails E,
+) fails CantAddItems | BadDistance | E {
+  if @source is not :distances { fail CantAddItems.made_from_edges }
+  if items.size < @item_count { fail CantAddItems.short_list(items.size, @item_count) }
+  if items.size == @item_count { return }
+
+  candidates = dense.candidates(@links, @item_count, items, distance, @order)
+  self = assemble(items.size, sparse.regrow(items.size, candidates, @order), @order, :distances)
+}
+
 // How many edges or pairs the forest was made from.
 fn Forest.edge_count(self) -> Size {
   match @source {

@@ -1,17 +1,8 @@
 import random
 import spanning { BadDistance, Edge, Goal }
-import ./model { Graph }
+import ./model { Graph, pairs }
 
 fn gap(x: Int, y: Int) -> Int { (x - y).abs() }
-
-fn pairs(item_count: Size) -> List<(Int, Int)> {
-  var all = List<(Int, Int)>()
-  for a in 0..item_count {
-    for b in a + 1..item_count { all.push((a, b)) }
-  }
-
-  all
-}
 
 test "points on a line are joined to their neighbors, or to the far end" {
   points = [10, 0, 11, 4]

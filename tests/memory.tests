@@ -16,6 +16,14 @@ test "a distance function takes linear memory" {
   expect bytes <= 300 * item_count
 }
 
+test "so does adding items, however many they are" {
+  item_count = 2000
+  items = List.filled_by(item_count, item => item * 7919 % 1009)
+  var forest = spanning.of_distances(items[..each(0, 1, 1000, 1950, 1999)], (a, b) => (a - b).abs())
+  bytes = sim.bytes_allocated(() => forest.add_items(items, (a, b) => (a - b).abs()))
+  expect bytes <= 800 * item_count
+}
+
 test "an edge list takes memory in proportion to its items and edges" {
   (item_count, edge_count) = each((20_000, 0), (20_000, 20_000), (20, 20_000), (200, 200))
   var rng = random.new(1)

@@ -1,4 +1,4 @@
-import spanning { BadDistance, BadEdge, BadThreshold, ImpossibleCount, UnknownItem }
+import spanning { BadDistance, BadEdge, BadThreshold, CantAddItems, ImpossibleCount, UnknownItem }
 
 expect "{BadEdge.unknown_end(1)}" == "edge 1 ends at an item that doesn't exist"
 
@@ -13,3 +13,8 @@ expect "{BadThreshold {}}" == "the threshold can't be ordered, since it isn't at
 
 expect "{ImpossibleCount { count: 9, fewest: 2, most: 5 }}"
   == "the number of groups can't be 9, only from 2 to 5"
+
+expect "{CantAddItems.made_from_edges}"
+  == "items can't be added by distance to a forest that was made from edges"
+
+expect "{CantAddItems.short_list(3, 4)}" == "the list has only 3 of the forest's 4 items"

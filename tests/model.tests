@@ -125,3 +125,15 @@ pub fn answer_alike(forest: Forest<Int>, other: Forest<Int>) -> Bool {
 
   forest.links.all(link => forest.groups_at(link.weight) == other.groups_at(link.weight))
 }
+
+// The fewest steps between two places on a ring of five.
+pub fn steps_round(x: Int, y: Int) -> Int { min((x - y).abs(), 5 - (x - y).abs()) }
+
+pub fn pairs(item_count: Size) -> List<(Int, Int)> {
+  var all = List<(Int, Int)>()
+  for a in 0..item_count {
+    for b in a + 1..item_count { all.push((a, b)) }
+  }
+
+  all
+}

@@ -62,4 +62,10 @@ test "an order that isn't total still gives a spanning forest" (seed: u32, marks
   tree =
     spanning.of_distances_with(items, (_, _) => Int(rng.below(5)), is_marked(_, _, marks), goal)
   expect model.components(item_count, model.as_edges(tree.links)).all(label => label == 0)
+
+  var grown = tree
+  grown.add_items(items + List.filled(rng.below(9), 0), (_, _) => Int(rng.below(5)))
+  expect grown.tree_count() == 1
+  grown.add_edges(1, edges)
+  expect grown.tree_count() == 2
 }
