@@ -239,7 +239,7 @@ inline fn measure<T, W: Owned, E>(
 }
 
 // Where (a, b) comes among the pairs (0, 1), (0, 2), …, (1, 2), (1, 3) and so on.
-fn pair_index(item_count: Size, a: Size, b: Size) -> Size {
+pub fn pair_index(item_count: Size, a: Size, b: Size) -> Size {
   require a < b < item_count
   claim result == pair_number(item_count, a, b) by { pairs.pairs_before_is(item_count, a) }
 

@@ -15,6 +15,7 @@ import ./meaning {
   is_unordered, lists_pairs, no_worse_than, numbered,
 }
 import ./proofs/parts
+import ./records
 import ./sparse
 import ./trees { Branch, Trees }
 
@@ -23,6 +24,10 @@ pub type Link<W: Owned> = links.Link<W>
 pub type Goal = links.Goal
 pub type BadDistance = dense.BadDistance
 pub type Groups = groups.Groups
+pub type Record<W: Owned> = records.Record<W>
+pub type SavedLink<W: Owned> = records.SavedLink<W>
+pub type Source = records.Source
+pub type BadRecord = records.BadRecord
 
 // The best tree for each connected part of a graph.
 pub type Forest<W: Owned> {
@@ -37,9 +42,6 @@ pub type Forest<W: Owned> {
     every position, link in links {
       link.joins(trees.stems[position].item, trees.stems[position].parent)
     }
-
-// What a forest was made from. The count includes the edges that weren't kept.
-type Source = edges(count: Size) | distances
 
 // Each case holds the index of the first edge that was refused.
 pub type BadEdge = unknown_end(Size) | unordered_weight(Size)
@@ -185,13 +187,21 @@ fn assemble<W: Owned + Copy>(
   }
 }
 
+// An index is a Size. In practice, only a record with a false count of edges can use them all up.
+pub data TooManyEdges {}
+
+TooManyEdges is Shown {
+  fn text(self) -> Text { "there are no indexes left for more edges" }
+}
+
 // Adds some items, which are numbered on from the old ones, and some edges between any items. The
 // forest becomes what of_edges would give for all of its earlier edges, or its pairs, followed by
 // these. From then on it counts as made from edges. If this fails, the forest is unchanged.
 pub fn Forest.add_edges<W: Owned + Copy>(edit self, new_item_count: Size, edges: [Edge<W>])
-    fails BadEdge {
+    fails BadEdge | TooManyEdges {
   item_count: Size = @item_count + new_item_count
-  first_index = @edge_count()
+  first_index = @source.edge_count(@item_count)
+  if edges.size > Size.largest() - first_index { fail TooManyEdges {} }
   check_edges(item_count, first_index, edges, @order)
 
   // An edge that lost to better ones before would lose to them again, so only the links compete.
@@ -236,12 +246,38 @@ pub fn Forest.add_items<W: Owned + Copy, T, E>(
   self = assemble(items.size, sparse.regrow(items.size, candidates, @order), @order, :distances)
 }
 
-// How many edges or pairs the forest was made from.
-fn Forest.edge_count(self) -> Size {
-  match @source {
-    :edges(count) => count
-    :distances => @item_count * (@item_count - 1) / 2
+// Returns a plain record of the forest, which can be written as JSON if its weights can. It has the
+// goal, but not the order, the items or the distance function.
+pub fn Forest.save<W: Owned + Copy>(self) -> Record<W> {
+  Record {
+    item_count: @item_count,
+    goal: @order.goal,
+    source: @source,
+    links: @links.map(Link { index, a, b, weight } => SavedLink { index, a, b, weight }),
   }
+}
+
+// Returns the forest that gave a record, if its weights were in their own order.
+pub fn restore<W: Ordered + Owned + Copy>(record: Record<W>) -> Forest<W> fails BadRecord {
+  restore_with(record, in_natural_order)
+}
+
+// Like restore, for a forest that was made with this order of your own.
+pub fn restore_with<W: Owned + Copy>(
+  record: Record<W>,
+  take is_at_most: fn(W, W) -> Bool,
+) -> Forest<W> fails BadRecord {
+  order = Order { is_at_most, goal: record.goal }
+  saved = records.checked_links(record, order)
+  branches = sparse.grow_ranked(record.item_count, saved, order)
+  forest = assemble(record.item_count, branches, order, record.source)
+
+  // Prim's algorithm leaves out just the links that close a cycle.
+  for position, link in saved {
+    if forest.links.get(position)?.index != link.index { fail :cycle(position) }
+  }
+
+  forest
 }
 
 // How many connected parts the graph has. An item with no edges is a tree of its own.

@@ -1,4 +1,7 @@
-import spanning { BadDistance, BadEdge, BadThreshold, CantAddItems, ImpossibleCount, UnknownItem }
+import spanning {
+  BadDistance, BadEdge, BadRecord, BadThreshold, CantAddItems, ImpossibleCount, TooManyEdges,
+  UnknownItem,
+}
 
 expect "{BadEdge.unknown_end(1)}" == "edge 1 ends at an item that doesn't exist"
 
@@ -18,3 +21,16 @@ expect "{CantAddItems.made_from_edges}"
   == "items can't be added by distance to a forest that was made from edges"
 
 expect "{CantAddItems.short_list(3, 4)}" == "the list has only 3 of the forest's 4 items"
+expect "{TooManyEdges {}}" == "there are no indexes left for more edges"
+
+expect "{BadRecord.impossible_count}" == "no forest has that number of items or edges"
+expect "{BadRecord.unconnected_item}" == "there are too few links to connect all the items"
+expect "{BadRecord.unknown_end(1)}" == "link 1 ends at an item that doesn't exist"
+expect "{BadRecord.index_out_of_range(1)}" == "the index of link 1 is out of range"
+expect "{BadRecord.wrong_pair(1)}" == "the index of link 1 isn't that of its pair"
+expect "{BadRecord.repeated_index(7)}" == "more than one link has the index 7"
+expect "{BadRecord.out_of_order(1)}" == "link 1 belongs before the one that it follows"
+expect "{BadRecord.cycle(1)}" == "link 1 closes a cycle"
+
+expect "{BadRecord.unordered_weight(1)}"
+  == "the weight of link 1 can't be ordered, since it isn't at most itself"

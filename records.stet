@@ -1,0 +1,101 @@
+// The plain record that a forest is saved as, and the checks on one that comes back.
+import json { Json }
+import ./dense
+import ./links { Goal, Link, Order }
+
+// Its numbers are Ints, as an Edge's are, so that a bad one is refused with a reason.
+pub data Record<W: Owned> { item_count: Int, goal: Goal, source: Source, links: List<SavedLink<W>> }
+
+pub Record<W: Owned + Json> is Json { is_saved = true }
+
+// What a forest was made from. The count includes the edges that weren't kept.
+pub type Source = edges(count: Int) | distances
+
+pub data SavedLink<W: Owned> { index: Int, a: Int, b: Int, weight: W }
+
+// Why no forest could have given a record. A position is a link's place among the record's links.
+pub type BadRecord =
+  | impossible_count
+  | unconnected_item
+  | unknown_end(position: Size)
+  | unordered_weight(position: Size)
+  | index_out_of_range(position: Size)
+  | wrong_pair(position: Size)
+  | repeated_index(index: Size)
+  | out_of_order(position: Size)
+  | cycle(position: Size)
+
+BadRecord is Shown {
+  fn text(self) -> Text {
+    match self {
+      :impossible_count => "no forest has that number of items or edges"
+      :unconnected_item => "there are too few links to connect all the items"
+      :unknown_end(position) => "link {position} ends at an item that doesn't exist"
+      :unordered_weight(position) =>
+        "the weight of link {position} can't be ordered, since it isn't at most itself"
+      :index_out_of_range(position) => "the index of link {position} is out of range"
+      :wrong_pair(position) => "the index of link {position} isn't that of its pair"
+      :repeated_index(index) => "more than one link has the index {index}"
+      :out_of_order(position) => "link {position} belongs before the one that it follows"
+      :cycle(position) => "link {position} closes a cycle"
+    }
+  }
+}
+
+// How many edges or pairs a forest was made from.
+internal fn Source.edge_count(self, item_count: Size) -> Size {
+  match self {
+    :edges(count) => count
+    :distances => item_count * (item_count - 1) / 2
+  }
+}
+
+// Returns the record's links, once it has passed every check but the one for a cycle.
+pub fn checked_links<W: Owned + Copy>(record: Record<W>, order: Order<W>) -> List<Link<W>>
+    fails BadRecord {
+  if not record.has_possible_counts() { fail :impossible_count }
+  item_count: Size = record.item_count
+
+  // With enough links and no cycle, every item is connected. This comes first, since a false number
+  // of items might have more pairs than can be counted.
+  if record.source is :distances and record.links.size < item_count - 1 { fail :unconnected_item }
+
+  edge_count = record.source.edge_count(item_count)
+  var checked = List<Link<W>>()
+  checked.reserve(record.links.size)
+  for position, SavedLink { index, a, b, weight } in record.links {
+    if not (0 <= a < item_count and 0 <= b < item_count) { fail :unknown_end(position) }
+    if not order.can_rank(weight) { fail :unordered_weight(position) }
+    if not 0 <= index < edge_count { fail :index_out_of_range(position) }
+    if record.source is :distances and not (a < b and index == dense.pair_index(item_count, a, b)) {
+      fail :wrong_pair(position)
+    }
+
+    checked.push(Link { index, a, b, weight })
+  }
+
+  if find_repeated_index(checked) is some(index) { fail :repeated_index(index) }
+  for position in 1..checked.size {
+    if not order.precedes(checked[position - 1], checked[position]) { fail :out_of_order(position) }
+  }
+
+  checked
+}
+
+// A forest has lists with an entry for each item, and even a loop needs an item to end at.
+fn Record.has_possible_counts(self) -> Bool {
+  0 <= @item_count <= Size.max_items() and match @source {
+    :edges(count) => 0 <= count <= Size.largest() and (count == 0 or @item_count > 0)
+    :distances => true
+  }
+}
+
+fn find_repeated_index<W: Owned>(checked: [Link<W>]) -> Size? {
+  var indexes = checked.map(link => link.index)
+  indexes.sort()
+  for at in 1..indexes.size {
+    if indexes[at - 1] == indexes[at] { return indexes[at] }
+  }
+
+  none
+}
