@@ -24,7 +24,7 @@ fn compare<E>(what: Str, limit: F64, yardstick: fn() -> Int fails E, work: fn() 
     best = min(best, F64(cpu_micros() - middle) / F64(middle - start))
   }
 
-  Console.print("{what}: {best.to_fixed(1)} times, of at most {limit} (checksum {checksum})")
+  Console.print("{what}: {best.to_fixed(2)} times, of at most {limit} (checksum {checksum})")
   if best > limit { fail TooSlow { what, ratio: best, limit } }
 }
 
@@ -101,6 +101,47 @@ fn check_questions(edit rng: random.Rng, limit: F64, item_count: Size) {
   )
 }
 
+// The yardstick is a forest of the links alone. A line with tied weights is the quickest to make.
+fn check_regrowing(shape: Str, limit: F64, item_count: Size, edges: [Edge<F64>]) {
+  var forest = spanning.of_edges(item_count, edges)
+  kept = forest.links.map(link => Edge(link.a, link.b, link.weight))
+  record = forest.save()
+  compare(
+    "restoring {shape}",
+    limit,
+    () => spanning.of_edges(item_count, kept).links.size,
+    () => spanning.restore(record).links.size,
+  )
+
+  more = edges[..edges.size / 10]
+  all = kept + more
+  compare(
+    "adding edges to {shape}",
+    limit,
+    () => spanning.of_edges(item_count, all).links.size,
+    () => {
+      forest.add_edges(0, more)
+      forest.links.size
+    },
+  )
+}
+
+// The yardstick is starting again.
+fn check_adding_items(edit rng: random.Rng, limit: F64, old_count: Size, new_count: Size) {
+  points = List.filled_by(old_count + new_count, _ => (rng.float(), rng.float()))
+  before = spanning.of_distances(points[..old_count], gap)
+  compare(
+    "adding {new_count} points to {old_count}",
+    limit,
+    () => spanning.of_distances(points, gap).links.size,
+    () => {
+      var forest = copy before
+      forest.add_items(points, gap)
+      forest.links.size
+    },
+  )
+}
+
 fn main() {
   var rng = random.new(1)
   check_random(edit rng, 4.0, 2000, 2_000_000)
@@ -109,4 +150,8 @@ fn main() {
   check_random(edit rng, 20.0, 2_000_000, 2_000_000)
   check_distances(edit rng, 10.0, 10_000)
   check_questions(edit rng, 10.0, 30_000)
+  check_regrowing("a grid", 3.0, 490_000, grid_edges(edit rng, 700))
+  check_regrowing("a line", 3.0, 500_001, List.filled_by(500_000, at => Edge(at, at + 1, 1.0)))
+  for old_count in [0, 3000, 4000] { check_adding_items(edit rng, 3.0, old_count, 3000) }
+  check_adding_items(edit rng, 0.1, 10_000, 1)
 }
