@@ -28,7 +28,7 @@ type Offer<W: Owned> { item: Size, link: Link<W> }
 // The items that one run of Prim's algorithm joins, and the pairs that it measures. Its items are
 // the old ones in start..end, and all the new ones, and the first new one is its root. Its pairs
 // are those whose earlier item is in start..end, and whose later one is new.
-type Batch { start: Size, end: Size, first_new: Size }
+type Batch { start: Size, end: Size, first_new: Size } where start <= first_new
 
 // Whether to measure two of the batch's items, where `a` is the earlier.
 fn Batch.measures(self, a: Size, b: Size) -> Bool { a < @end and b >= @first_new }
@@ -54,6 +54,8 @@ pub fn grow<T, W: Owned + Copy, E>(
 
   everything = Batch { start: 0, end: items.size, first_new: 0 }
   offers = first_offers(items, 0, 1, items.size, distance, order)
+  prove every item in 1..items.size { offers[item - 1].item == item }
+  prove are_first_offers(offers, everything, items, distance, order)
   var branches = choose(everything, offers, items, distance, order)
   spec chosen = branches
   proof if is_total(order) { branches_can_be_sorted(order, chosen) }
@@ -114,8 +116,24 @@ fn first_offers<T, W: Owned, E>(
   distance: fn(T, T) -> W fails E,
   order: Order<W>,
 ) -> List<Offer<W>> fails BadDistance | E {
+  claim if succeeds {
+    result.size == max(end - start, 0)
+      and are_offers_from(root, start, result, items, distance, order)
+  }
+
+  claim if fails BadDistance { a, b } { b >= root and is_unordered(a, b, items, distance, order) }
+  claim succeeds == every item in start..end {
+    can_measure(min(root, item), max(root, item), items, distance, order)
+  }
+
   var offers = List<Offer<W>>()
   for item in start..end {
+    invariant offers.size == item - start
+      and are_offers_from(root, start, offers, items, distance, order)
+    invariant every done in start..item {
+      can_measure(min(root, done), max(root, done), items, distance, order)
+    }
+
     link = measure(items, min(root, item), max(root, item), distance, order)
     offers.push(Offer { item, link })
   }
@@ -133,67 +151,96 @@ fn choose<T, W: Owned + Copy, E>(
   distance: fn(T, T) -> W fails E,
   order: Order<W>,
 ) -> List<Branch<W>> fails BadDistance | E {
-  claim if succeeds {
-    result.size == max(items.size - 1, 0) and are_chosen(result, items, distance, order)
+  spec first = old offers
+  claim if succeeds { result.size == first.size }
+  claim if succeeds and are_first_offers(first, batch, items, distance, order) {
+    are_chosen(result, batch, items, distance, order)
+      and cover_all_pairs(result, batch, items, distance, order)
   }
 
-  claim if succeeds { cover_all_pairs(result, items, distance, order) }
-  claim if fails BadDistance { a, b } { is_unordered(a, b, items, distance, order) }
-  claim succeeds == can_measure_all(items, distance, order)
+  claim if fails BadDistance { a, b } {
+    b >= batch.first_new and is_unordered(a, b, items, distance, order)
+  }
+
+  claim if are_first_offers(first, batch, items, distance, order) {
+    succeeds == can_measure_batch(batch, items, distance, order)
+  }
 
   var branches = List<Branch<W>>()
-  spec var has_joined = range_list(0, items.size).map(item => item == 0), latest = 0
-  prove every item in 1..items.size { offers[item - 1].item == item }
+  spec var has_joined = range_list(0, items.size).map(item => batch.is_done_with(item))
+  spec var latest = Int(batch.first_new)
+  proof if are_first_offers(first, batch, items, distance, order) {
+    first_offers_are_best(offers, has_joined, batch, items, distance, order)
+  }
+
   while not offers.is_empty() {
-    invariant has_joined.size == items.size
-      and offers.size + branches.size == max(items.size - 1, 0)
-    invariant are_best_offers(offers, has_joined, items, distance, order)
-    invariant has_measured(has_joined, items, distance, order)
-    invariant are_chosen(branches, items, distance, order)
-    invariant every branch in branches { has_joined[branch.link.a] and has_joined[branch.link.b] }
-    invariant are_on_track(branches, has_joined, latest, items, distance, order)
+    invariant has_joined.size == items.size and offers.size + branches.size == first.size
+    invariant every item, joined in has_joined { joined or not batch.is_done_with(item) }
+    invariant if are_first_offers(first, batch, items, distance, order) {
+      are_best_offers(offers, has_joined, batch, items, distance, order)
+        and has_measured(has_joined, batch, items, distance, order)
+        and are_chosen(branches, batch, items, distance, order)
+        and are_on_track(branches, has_joined, latest, batch, items, distance, order)
+        and every branch in branches { has_joined[branch.link.a] and has_joined[branch.link.b] }
+    }
 
     spec before = offers
     newest = offers.swap_remove(find_best(offers, order))
     spec branch = Branch { item: newest.item, turn: branches.size, link: newest.link }
-    proof best_offer_stays_on_track(
-      branches, branch, before, has_joined, latest, items, distance, order,
-    )
-    prove every item, joined in has_joined {
-      joined or item == newest.item or any offer in offers { offer.item == item }
+    proof if are_first_offers(first, batch, items, distance, order) {
+      best_offer_stays_on_track(
+        branches, branch, before, has_joined, latest, batch, items, distance, order,
+      )
+      prove every item, joined in has_joined {
+        joined or item == newest.item or any offer in offers { offer.item == item }
+      }
     }
 
     spec had_joined = has_joined
-    spec has_joined = has_joined.with_item_at(newest.item, true)
+    spec has_joined = if newest.item < items.size {
+      has_joined.with_item_at(newest.item, true)
+    } else {
+      has_joined
+    }
+
     spec latest = newest.item
     spec rest = offers
-    prove every offer in rest {
-      offer.item != latest and is_best_offer(offer, had_joined, items, distance, order)
+    prove if are_first_offers(first, batch, items, distance, order) {
+      every offer in rest {
+        offer.item != latest and is_best_offer(offer, had_joined, batch, items, distance, order)
+      }
     }
 
     for at, edit offer in offers {
       invariant offers.size == rest.size
         and every other in 0..rest.size { offers[other].item == rest[other].item }
       invariant every later in at..rest.size { identical(offers[later], rest[later]) }
-      invariant every done in 0..at {
-        is_best_offer(offers[done], has_joined, items, distance, order)
-      }
-
-      invariant every done in 0..at {
-        can_measure(
-          min(latest, rest[done].item),
-          max(latest, rest[done].item),
-          items,
-          distance,
-          order,
-        )
+      invariant if are_first_offers(first, batch, items, distance, order) {
+        every done in 0..at {
+          is_best_offer(offers[done], has_joined, batch, items, distance, order)
+            and is_checked(latest, rest[done].item, batch, items, distance, order)
+        }
       }
 
       a = min(newest.item, offer.item)
       b = max(newest.item, offer.item)
-      if not batch.measures(a, b) { continue }
+      prove if are_first_offers(first, batch, items, distance, order) {
+        a < b < items.size and batch.has_pair(a, b) == batch.measures(a, b)
+      }
+
+      if not batch.measures(a, b) {
+        proof if are_first_offers(first, batch, items, distance, order) {
+          offer_stays_best(offer, latest, had_joined, batch, items, distance, order)
+        }
+
+        continue
+      }
+
       link = measure(items, a, b, distance, order)
-      proof better_offer_is_best(offer, link, latest, had_joined, items, distance, order)
+      proof if are_first_offers(first, batch, items, distance, order) {
+        better_offer_is_best(offer, link, latest, had_joined, batch, items, distance, order)
+      }
+
       if order.precedes(link, offer.link) { offer.link = link }
     }
 

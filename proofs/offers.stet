@@ -13,6 +13,26 @@ spec fn is_pair<T, W: Owned, E>(
     and order.can_rank(link.weight)
 }
 
+spec fn Batch.has_item(self, item: Int) -> Bool { @start <= item < @end or item >= @first_new }
+
+// Whether a pair is one that the batch measures, or one with its root.
+spec fn Batch.has_pair(self, a: Int, b: Int) -> Bool {
+  b >= @first_new and (@start <= a < @end or a == @first_new)
+}
+
+// Whether an item needs no link. One that isn't in the batch counts as having joined.
+spec fn Batch.is_done_with(self, item: Int) -> Bool { item == @first_new or not @has_item(item) }
+
+spec fn is_in_batch<T, W: Owned, E>(
+  link: Link<W>,
+  batch: Batch,
+  items: [T],
+  distance: fn(T, T) -> W fails E,
+  order: Order<W>,
+) -> Bool {
+  is_pair(link, items, distance, order) and batch.has_pair(link.a, link.b)
+}
+
 // Whether a link is from the tree to this item outside it.
 spec fn brings<W: Owned>(link: Link<W>, item: Int, has_joined: [Bool]) -> Bool {
   crosses(link, has_joined) and item == if has_joined[link.a] { link.b } else { link.a }
@@ -22,15 +42,17 @@ spec fn brings<W: Owned>(link: Link<W>, item: Int, has_joined: [Bool]) -> Bool {
 spec fn is_best_offer<T, W: Owned, E>(
   offer: Offer<W>,
   has_joined: [Bool],
+  batch: Batch,
   items: [T],
   distance: fn(T, T) -> W fails E,
   order: Order<W>,
 ) -> Bool {
-  is_pair(offer.link, items, distance, order)
+  is_in_batch(offer.link, batch, items, distance, order)
     and brings(offer.link, offer.item, has_joined)
     and if is_total(order) {
       every edge: Link<W> {
-        if is_pair(edge, items, distance, order) and brings(edge, offer.item, has_joined) {
+        if is_in_batch(edge, batch, items, distance, order)
+            and brings(edge, offer.item, has_joined) {
           not order.precedes(edge, offer.link)
         }
       }
@@ -41,6 +63,7 @@ spec fn is_best_offer<T, W: Owned, E>(
 spec fn are_best_offers<T, W: Owned, E>(
   offers: [Offer<W>],
   has_joined: [Bool],
+  batch: Batch,
   items: [T],
   distance: fn(T, T) -> W fails E,
   order: Order<W>,
@@ -49,34 +72,85 @@ spec fn are_best_offers<T, W: Owned, E>(
     and (every item, joined in has_joined {
       joined or any offer in offers { offer.item == item }
     })
-    and every offer in offers { is_best_offer(offer, has_joined, items, distance, order) }
+    and every offer in offers {
+      is_best_offer(offer, has_joined, batch, items, distance, order)
+    }
 }
 
-// Whether these are the links from item 0 to the items 1, 2 and so on.
-spec fn are_first_offers<T, W: Owned, E>(
+// Whether these are the links from a root to the items start, start + 1 and so on.
+spec fn are_offers_from<T, W: Owned, E>(
+  root: Int,
+  start: Int,
   offers: [Offer<W>],
   items: [T],
   distance: fn(T, T) -> W fails E,
   order: Order<W>,
 ) -> Bool {
   every at, offer in offers {
-    offer.item == at + 1
-      and offer.link.a == 0
-      and offer.link.b == at + 1
+    offer.item == start + at
+      and offer.link.joins(root, offer.item)
       and is_pair(offer.link, items, distance, order)
+  }
+}
+
+// Whether these are the links from a batch's root to each of its other items.
+spec fn are_first_offers<T, W: Owned, E>(
+  offers: [Offer<W>],
+  batch: Batch,
+  items: [T],
+  distance: fn(T, T) -> W fails E,
+  order: Order<W>,
+) -> Bool {
+  offers.all_distinct(offer => offer.item)
+    and (every item in 0..items.size {
+      batch.is_done_with(item) or any offer in offers { offer.item == item }
+    })
+    and every offer in offers {
+      offer.link.joins(batch.first_new, offer.item)
+        and is_in_batch(offer.link, batch, items, distance, order)
+    }
+}
+
+spec fn can_measure_batch<T, W: Owned, E>(
+  batch: Batch,
+  items: [T],
+  distance: fn(T, T) -> W fails E,
+  order: Order<W>,
+) -> Bool {
+  every b in 0..items.size {
+    every a in 0..b {
+      if batch.has_pair(a, b) { can_measure(a, b, items, distance, order) }
+    }
+  }
+}
+
+// Whether two items, in either order, can be measured if the batch has their pair.
+spec fn is_checked<T, W: Owned, E>(
+  x: Int,
+  y: Int,
+  batch: Batch,
+  items: [T],
+  distance: fn(T, T) -> W fails E,
+  order: Order<W>,
+) -> Bool {
+  if batch.has_pair(min(x, y), max(x, y)) {
+    can_measure(min(x, y), max(x, y), items, distance, order)
   }
 }
 
 // Whether each pair with an item in the tree has been measured, and wasn't refused.
 spec fn has_measured<T, W: Owned, E>(
   has_joined: [Bool],
+  batch: Batch,
   items: [T],
   distance: fn(T, T) -> W fails E,
   order: Order<W>,
 ) -> Bool {
   every b in 0..has_joined.size {
     every a in 0..b {
-      if has_joined[a] or has_joined[b] { can_measure(a, b, items, distance, order) }
+      if batch.has_pair(a, b) and (has_joined[a] or has_joined[b]) {
+        can_measure(a, b, items, distance, order)
+      }
     }
   }
 }
@@ -84,11 +158,12 @@ spec fn has_measured<T, W: Owned, E>(
 // Whether each branch is for a different pair.
 spec fn are_chosen<T, W: Owned, E>(
   branches: [Branch<W>],
+  batch: Batch,
   items: [T],
   distance: fn(T, T) -> W fails E,
   order: Order<W>,
 ) -> Bool {
-  (every branch in branches { is_pair(branch.link, items, distance, order) })
+  (every branch in branches { is_in_batch(branch.link, batch, items, distance, order) })
     and branches.all_distinct(branch => (branch.link.a, branch.link.b))
 }
 
@@ -96,13 +171,14 @@ spec fn are_on_track<T, W: Owned, E>(
   branches: [Branch<W>],
   has_joined: [Bool],
   newest: Int,
+  batch: Batch,
   items: [T],
   distance: fn(T, T) -> W fails E,
   order: Order<W>,
 ) -> Bool {
   if is_total(order) {
     every edge: Link<W> {
-      if is_pair(edge, items, distance, order) {
+      if is_in_batch(edge, batch, items, distance, order) {
         is_on_track(order, branches.map(branch => branch.link), has_joined, newest, edge)
       }
     }
@@ -111,17 +187,33 @@ spec fn are_on_track<T, W: Owned, E>(
 
 spec fn cover_all_pairs<T, W: Owned, E>(
   branches: [Branch<W>],
+  batch: Batch,
   items: [T],
   distance: fn(T, T) -> W fails E,
   order: Order<W>,
 ) -> Bool {
   if is_total(order) {
     every edge: Link<W> {
-      if is_pair(edge, items, distance, order) {
+      if is_in_batch(edge, batch, items, distance, order) {
         covers(order, branches.map(branch => branch.link), edge)
       }
     }
   }
+}
+
+proof fn first_offers_are_best<T, W: Owned, E>(
+  offers: [Offer<W>],
+  has_joined: [Bool],
+  batch: Batch,
+  items: [T],
+  distance: fn(T, T) -> W fails E,
+  order: Order<W>,
+) {
+  require are_first_offers(offers, batch, items, distance, order), has_joined.size == items.size
+  require every item, joined in has_joined { joined == batch.is_done_with(item) }
+  claim are_best_offers(offers, has_joined, batch, items, distance, order)
+  claim has_measured(has_joined, batch, items, distance, order)
+  claim are_on_track([], has_joined, batch.first_new, batch, items, distance, order)
 }
 
 // The best of the offers is the best of all the links that leave the tree.
@@ -130,12 +222,13 @@ proof fn best_offer_is_best_link<T, W: Owned, E>(
   edge: Link<W>,
   offers: [Offer<W>],
   has_joined: [Bool],
+  batch: Batch,
   items: [T],
   distance: fn(T, T) -> W fails E,
   order: Order<W>,
 ) {
-  require is_total(order), are_best_offers(offers, has_joined, items, distance, order)
-  require is_pair(edge, items, distance, order), order.can_rank(best.weight)
+  require is_total(order), are_best_offers(offers, has_joined, batch, items, distance, order)
+  require is_in_batch(edge, batch, items, distance, order), order.can_rank(best.weight)
   require every offer in offers { not order.precedes(offer.link, best) }
   claim if crosses(edge, has_joined) { not order.precedes(edge, best) }
 
@@ -150,14 +243,16 @@ proof fn best_offer_stays_on_track<T, W: Owned, E>(
   offers: [Offer<W>],
   has_joined: [Bool],
   newest: Int,
+  batch: Batch,
   items: [T],
   distance: fn(T, T) -> W fails E,
   order: Order<W>,
 ) {
-  require are_best_offers(offers, has_joined, items, distance, order),
-    are_chosen(branches, items, distance, order)
-  require are_on_track(branches, has_joined, newest, items, distance, order)
-  require is_pair(next.link, items, distance, order), brings(next.link, next.item, has_joined)
+  require are_best_offers(offers, has_joined, batch, items, distance, order),
+    are_chosen(branches, batch, items, distance, order)
+  require are_on_track(branches, has_joined, newest, batch, items, distance, order)
+  require is_in_batch(next.link, batch, items, distance, order),
+    brings(next.link, next.item, has_joined)
   require if is_total(order) {
     every offer in offers { not order.precedes(offer.link, next.link) }
   }
@@ -166,6 +261,7 @@ proof fn best_offer_stays_on_track<T, W: Owned, E>(
     branches + [next],
     has_joined.with_item_at(next.item, true),
     next.item,
+    batch,
     items,
     distance,
     order,
@@ -175,7 +271,7 @@ proof fn best_offer_stays_on_track<T, W: Owned, E>(
     chosen = branches.map(branch => branch.link)
     prove can_rank_all(order, chosen) and is_on_track(order, chosen, has_joined, newest, next.link)
     prove every edge: Link<W> {
-      if is_pair(edge, items, distance, order) {
+      if is_in_batch(edge, batch, items, distance, order) {
         is_on_track(
           order,
           chosen + [next.link],
@@ -186,7 +282,7 @@ proof fn best_offer_stays_on_track<T, W: Owned, E>(
       }
     } by {
       prove is_on_track(order, chosen, has_joined, newest, edge)
-      best_offer_is_best_link(next.link, edge, offers, has_joined, items, distance, order)
+      best_offer_is_best_link(next.link, edge, offers, has_joined, batch, items, distance, order)
       growth.stays_on_track(order, chosen, has_joined, newest, next.link, edge)
       growth.joining_keeps_on_track(order, chosen + [next.link], has_joined, next.item, edge)
     }
@@ -200,12 +296,13 @@ proof fn better_offer_is_best<T, W: Owned, E>(
   link: Link<W>,
   newest: Int,
   had_joined: [Bool],
+  batch: Batch,
   items: [T],
   distance: fn(T, T) -> W fails E,
   order: Order<W>,
 ) {
-  require is_best_offer(before, had_joined, items, distance, order),
-    is_pair(link, items, distance, order)
+  require is_best_offer(before, had_joined, batch, items, distance, order),
+    is_in_batch(link, batch, items, distance, order)
   require 0 <= newest < had_joined.size, not had_joined[newest], link.joins(newest, before.item)
 
   spec after = if order.precedes(link, before.link) {
@@ -214,7 +311,23 @@ proof fn better_offer_is_best<T, W: Owned, E>(
     before
   }
 
-  claim is_best_offer(after, had_joined.with_item_at(newest, true), items, distance, order)
+  claim is_best_offer(after, had_joined.with_item_at(newest, true), batch, items, distance, order)
+}
+
+// An item that joins can't improve an offer if the batch doesn't have their pair.
+proof fn offer_stays_best<T, W: Owned, E>(
+  offer: Offer<W>,
+  newest: Int,
+  had_joined: [Bool],
+  batch: Batch,
+  items: [T],
+  distance: fn(T, T) -> W fails E,
+  order: Order<W>,
+) {
+  require is_best_offer(offer, had_joined, batch, items, distance, order)
+  require 0 <= newest < had_joined.size, not had_joined[newest], newest != offer.item
+  require not batch.has_pair(min(newest, offer.item), max(newest, offer.item))
+  claim is_best_offer(offer, had_joined.with_item_at(newest, true), batch, items, distance, order)
 }
 
 proof fn branches_can_be_sorted<W: Owned>(order: Order<W>, branches: [Branch<W>]) {
@@ -230,16 +343,20 @@ proof fn sorted_choices_are_best<T, W: Owned, E>(
   distance: fn(T, T) -> W fails E,
   order: Order<W>,
 ) {
+  spec batch = Batch { start: 0, end: items.size, first_new: 0 }
+
+  require items.size <= Size.largest()
   require is_total(order),
     lists_pairs(graph, items, distance),
-    are_chosen(chosen, items, distance, order)
-  require can_measure_all(items, distance, order), cover_all_pairs(chosen, items, distance, order)
+    are_chosen(chosen, batch, items, distance, order)
+  require can_measure_all(items, distance, order),
+    cover_all_pairs(chosen, batch, items, distance, order)
   require is_permutation(sorted, chosen), sorted.sorted((x, y) => order.precedes(x.link, y.link))
 
   spec links = sorted.map(branch => branch.link)
   claim can_rank_all(order, graph) and are_best(order, links, graph)
 
-  prove every at, edge in graph { is_pair(edge, items, distance, order) } by {
+  prove every at, edge in graph { is_in_batch(edge, batch, items, distance, order) } by {
     pairs.pairs_are_numbered(graph, items.size, at)
   }
 
