@@ -65,6 +65,23 @@ pub spec fn numbered<W: Owned + Copy>(edges: [Edge<W>]) -> [Link<W>] {
   numbered(edges[..index]) + [Link { index, a: last.a, b: last.b, weight: last.weight }]
 }
 
+// Whether a graph is an earlier one followed by some more edges.
+pub spec fn continues<W: Owned>(graph: [Link<W>], earlier: [Link<W>], edges: [Edge<W>]) -> Bool {
+  graph.size == earlier.size + edges.size
+    and identical(graph[..earlier.size], earlier)
+    and are_numbered_from(earlier.size, graph[earlier.size..], edges)
+}
+
+// Whether the links are these edges, with indexes that count up from `first`.
+pub spec fn are_numbered_from<W: Owned>(first: Int, links: [Link<W>], edges: [Edge<W>]) -> Bool {
+  links.size == edges.size and every at, link in links {
+    link.index == first + at
+      and link.a == edges[at].a
+      and link.b == edges[at].b
+      and identical(link.weight, edges[at].weight)
+  }
+}
+
 // Whether the caller kept their promise, that `is_at_most` acts as `<=` does on every weight that
 // isn't refused.
 pub spec fn is_total<W: Owned>(order: Order<W>) -> Bool {
@@ -110,6 +127,18 @@ pub spec fn are_best<W: Owned>(order: Order<W>, links: [Link<W>], graph: [Link<W
   are_among(links, graph)
     and is_ascending(order, links)
     and every edge in graph { covers(order, links, edge) }
+}
+
+// Whether the candidates are different edges of the graph, and can do without all the others.
+pub spec fn can_stand_for<W: Owned>(
+  order: Order<W>,
+  candidates: [Link<W>],
+  graph: [Link<W>],
+) -> Bool {
+  can_rank_all(order, graph)
+    and are_among(candidates, graph)
+    and candidates.all_distinct(link => link.index)
+    and every edge in graph { covers(order, candidates, edge) }
 }
 
 // Whether this is what stably sorting a graph's edges gives.

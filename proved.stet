@@ -2,11 +2,12 @@
 // forest claims that its own is.
 import ./links { Edge, Goal, Link }
 import ./meaning {
-  are_among, connects, has_no_cycle, lists_pairs, part_count, part_of, is_route, is_spanning_forest,
-  is_stable_sort, no_worse_than, numbered, spans, up_to, without_cycles,
+  are_among, connects, continues, has_no_cycle, lists_pairs, part_count, part_of, is_route,
+  is_spanning_forest, is_stable_sort, no_worse_than, numbered, spans, up_to, without_cycles,
 }
 import ./proofs/parts
 import ./proofs/ranking
+import ./proofs/regrowth
 import ./proofs/ties
 import ./proofs/totals { cost, count_within }
 import ./spanning { Forest }
@@ -217,6 +218,41 @@ pub proof fn each_part_has_one_tree<W: Owned>(forest: Forest<W>, graph: [Link<W>
   )
 }
 
+// Rule 8: only one forest is best for a graph. Growing and restoring each claim to give that one,
+// so however they're mixed, the links are those that everything at once would give.
+pub proof fn only_one_forest_is_best<W: Owned>(
+  forest: Forest<W>,
+  other: Forest<W>,
+  graph: [Link<W>],
+) {
+  require forest.is_best_for(graph), other.is_best_for(graph)
+  require identical(forest.ordering(), other.ordering())
+  claim identical(forest.links, other.links)
+
+  regrowth.best_links_agree(forest.ordering(), forest.links, other.links, graph, forest.links.size)
+  regrowth.best_links_agree(forest.ordering(), other.links, forest.links, graph, other.links.size)
+}
+
+// Rule 8, for one round of edges. This makes the real calls, so it shows that their claims fit
+// together.
+pub fn edges_can_come_later<W: Ordered + Owned + Copy>(
+  item_count: Size,
+  edges: [Edge<W>],
+  old_item_count: Size,
+  old_edge_count: Size,
+  goal: Goal,
+) -> ProofOnly<Bool> {
+  require old_item_count <= item_count, old_edge_count <= edges.size
+  claim if succeeds { result }
+
+  whole = spanning.of_edges(item_count, edges, goal)
+  var grown = spanning.of_edges(old_item_count, edges[..old_edge_count], goal)
+  prove continues(numbered(edges), numbered(edges[..old_edge_count]), edges[old_edge_count..])
+  grown.add_edges(item_count - old_item_count, edges[old_edge_count..])
+  proof only_one_forest_is_best(grown, whole, numbered(edges))
+  proof_only(grown.item_count == whole.item_count and identical(grown.links, whole.links))
+}
+
 // The rules above say "better" and "worse" by the package's own comparison, so this says what that
 // is.
 pub proof fn better_is_lighter_or_heavier(
@@ -297,5 +333,6 @@ proof fn use_each_rule<W: Owned + Copy>(
     worst_is_the_worst(forest, graph, item, item)
     groups_are_the_parts_at_a_threshold(forest, graph, weight)
     each_part_has_one_tree(forest, graph)
+    only_one_forest_is_best(forest, forest, graph)
   }
 }

@@ -11,10 +11,13 @@ import ./dense
 import ./groups
 import ./links { Order }
 import ./meaning {
-  are_among, are_best, can_measure_all, can_rank_all, connects, has_no_cycle, is_total,
-  is_unordered, lists_pairs, no_worse_than, numbered,
+  are_among, are_best, can_measure_all, are_numbered_from, can_rank_all, can_stand_for, connects,
+  continues, has_no_cycle, has_pairs_in_order, is_total, is_unordered, lists_pairs, no_worse_than,
+  numbered,
 }
+import ./proofs/pairs
 import ./proofs/parts
+import ./proofs/regrowth
 import ./records
 import ./sparse
 import ./trees { Branch, Trees }
@@ -100,6 +103,10 @@ pub fn of_edges_with<W: Owned + Copy>(
 
   claim if succeeds {
     result.item_count == item_count and every link in result.links { link.is_from(edges) }
+  }
+
+  claim if succeeds {
+    not result.is_from_distances() and result.next_index() == edges.size
   }
 
   claim if succeeds { identical(result.ordering(), Order { is_at_most, goal }) }
@@ -199,6 +206,42 @@ TooManyEdges is Shown {
 // these. From then on it counts as made from edges. If this fails, the forest is unchanged.
 pub fn Forest.add_edges<W: Owned + Copy>(edit self, new_item_count: Size, edges: [Edge<W>])
     fails BadEdge | TooManyEdges {
+  spec before = old self
+  spec count = before.item_count + new_item_count
+  spec is_full = before.next_index() + edges.size > Size.largest()
+  spec first_bad = edges.find_where(edge => {
+    not (0 <= edge.a < count
+      and 0 <= edge.b < count
+      and before.ordering().is_at_most(edge.weight, edge.weight))
+  })
+
+  claim fails == (is_full or first_bad is not none)
+  claim if fails TooManyEdges {} { is_full }
+  claim if fails :unknown_end(index) {
+    first_bad is some(at)
+      and index == before.next_index() + at
+      and not (0 <= edges[at].a < count and 0 <= edges[at].b < count)
+  }
+
+  claim if fails :unordered_weight(index) {
+    first_bad is some(at)
+      and index == before.next_index() + at
+      and not before.ordering().is_at_most(edges[at].weight, edges[at].weight)
+  }
+
+  claim if fails { identical(self, before) }
+  claim if succeeds {
+    @item_count == count and identical(@ordering(), before.ordering()) and not @is_from_distances()
+  }
+
+  claim if succeeds {
+    every earlier: [Link<W>] {
+      every graph: [Link<W>] {
+        if before.is_best_for(earlier) and continues(graph, earlier, edges) { @is_best_for(graph) }
+      }
+    }
+  }
+
   item_count: Size = @item_count + new_item_count
   first_index = @source.edge_count(@item_count)
   if edges.size > Size.largest() - first_index { fail TooManyEdges {} }
@@ -209,11 +252,28 @@ pub fn Forest.add_edges<W: Owned + Copy>(edit self, new_item_count: Size, edges:
   candidates.reserve(@links.size + edges.size)
   candidates.extend(@links)
   for at, Edge { a, b, weight } in edges {
+    invariant candidates.size == @links.size + at and identical(candidates[..@links.size], @links)
+    invariant are_numbered_from(first_index, candidates[@links.size..], edges[..at])
+
     candidates.push(Link { index: first_index + at, a, b, weight })
   }
 
+  spec all = candidates
   branches = sparse.regrow(item_count, candidates, @order)
   self = assemble(item_count, branches, @order, :edges(first_index + edges.size))
+  prove every earlier: [Link<W>] {
+    every graph: [Link<W>] {
+      if before.is_best_for(earlier) and continues(graph, earlier, edges) { @is_best_for(graph) }
+    }
+  } by {
+    if before.is_best_for(earlier) and continues(graph, earlier, edges) {
+      next_index_counts_edges(before, earlier)
+      added = all[before.links.size..]
+      prove identical(all, before.links + added) and identical(graph, earlier + added)
+      regrowth.links_stand_for_their_graph(@order, before.links, earlier, added)
+      prove can_stand_for(@order, all, graph)
+    }
+  }
 }
 
 // Why add_items refused. `short_list` holds the size of the list, and the forest's number of items.
@@ -434,6 +494,21 @@ pub spec fn Forest.is_best_for(self, graph: [Link<W>]) -> Bool {
       edge.index == at and edge.a < @item_count and edge.b < @item_count
     })
     and are_best(@order, @links, graph)
+    and match @source {
+      :edges(count) => graph.size == count
+      :distances => has_pairs_in_order(graph, @item_count)
+        and every edge in graph { edge.a < edge.b }
+    }
+}
+
+pub spec fn Forest.is_from_distances(self) -> Bool { @source is :distances }
+
+// The index that the next edge would get.
+pub spec fn Forest.next_index(self) -> Int {
+  match @source {
+    :edges(count) => count
+    :distances => @item_count * (@item_count - 1) / 2
+  }
 }
 
 // Whether a path goes from start to end, by the forest's own links.

@@ -4,9 +4,12 @@
 // ties, and lets a RankSet stand in for the usual heap, which is several times slower.
 import ./adjacency { Adjacency, touching }
 import ./links { Edge, Link, Order }
-import ./meaning { are_among, are_best, can_rank_all, covers, is_ascending, is_total, numbered }
+import ./meaning {
+  are_among, are_best, can_rank_all, can_stand_for, covers, is_ascending, is_total, numbered,
+}
 import ./proofs/growth { crosses, is_on_track }
 import ./proofs/ranking
+import ./proofs/regrowth
 import ./rank_set { RankSet }
 import ./trees { Branch }
 
@@ -36,8 +39,30 @@ pub fn regrow<W: Owned + Copy>(
   take candidates: List<Link<W>>,
   order: Order<W>,
 ) -> List<Branch<W>> {
+  spec given = old candidates
+  claim every graph: [Link<W>] {
+    if is_total(order) and can_stand_for(order, given, graph) {
+      are_best(order, result.map(branch => branch.link), graph)
+    }
+  }
+
+  claim terminates
+
   candidates.sort_with((x, y) => order.precedes(x, y))
-  grow_ranked(item_count, candidates, order)
+  branches = grow_ranked(item_count, candidates, order)
+  spec links = branches.map(branch => branch.link)
+  prove every graph: [Link<W>] {
+    if is_total(order) and can_stand_for(order, given, graph) { are_best(order, links, graph) }
+  } by {
+    prove can_rank_all(order, given)
+    regrowth.links_can_be_sorted(order, given)
+    regrowth.sorted_links_ascend(order, candidates, given)
+    prove are_among(candidates, given) and are_among(given, candidates)
+    prove are_best(order, links, given)
+    regrowth.best_candidates_are_best(order, links, given, graph)
+  }
+
+  branches
 }
 
 // Like grow, for edges that already have their indexes, and are best first.

@@ -70,3 +70,10 @@ proof fn good_links_end_at<W: Owned>(forest: Forest<W>, threshold: W, kept: Int)
     prove no_worse_than(forest.order, after, threshold).size == 0
   }
 }
+
+proof fn next_index_counts_edges<W: Owned>(forest: Forest<W>, graph: [Link<W>]) {
+  require forest.is_best_for(graph)
+  claim forest.next_index() == graph.size
+
+  if forest.is_from_distances() { pairs.pairs_are_counted(graph, forest.item_count) }
+}
