@@ -1,16 +1,18 @@
 // Prim's algorithm for a distance function. It measures each pair once, when the first of the two
 // joins the tree, and remembers only the best link to each item that's still outside.
 
-part proofs/offers
+part proofs/batches, proofs/offers
 
 import ./links { Link, Order }
 import ./meaning {
-  are_best, can_measure, can_measure_all, can_rank_all, covers, has_pair, is_measured, is_total,
-  is_unordered, lists_pairs,
+  are_among, are_best, can_measure, can_measure_all, can_measure_from, can_rank_all, can_stand_for,
+  connects, up_to, covers, has_pair, is_measured, is_total, is_unordered, lists_pairs,
 }
 import ./proofs/growth { crosses, is_on_track }
 import ./proofs/pairs { pair_number }
+import ./proofs/parts
 import ./proofs/ranking
+import ./proofs/regrowth
 import ./trees { Branch }
 
 // The distance between these two items can't be ordered.
@@ -73,11 +75,7 @@ pub fn grow<T, W: Owned + Copy, E>(
 }
 
 // Returns the links that may be in the tree over all the items, given the tree over the old ones:
-// that tree's own links, renumbered, and the best tree of each batch of the new pairs.
-//
-// A single run over all the items would search the old ones' offers at every step, which takes time
-// for each old pair. A batch has no more old items than new ones, so it measures about half of the
-// pairs among its items, or more.
+// that tree's own links, renumbered, and the best of the new pairs.
 pub fn candidates<T, W: Owned + Copy, E>(
   old_links: [Link<W>],
   first_new: Size,
@@ -86,21 +84,93 @@ pub fn candidates<T, W: Owned + Copy, E>(
   order: Order<W>,
 ) -> List<Link<W>> fails BadDistance | E {
   require first_new < items.size
+  claim if fails BadDistance { a, b } {
+    b >= first_new and is_unordered(a, b, items, distance, order)
+  }
 
-  var links = old_links.map(link => Link { ..link, index: pair_index(items.size, link.a, link.b) })
+  claim succeeds == can_measure_from(first_new, items, distance, order)
+  claim if succeeds and is_total(order) {
+    every earlier: [Link<W>] {
+      every graph: [Link<W>] {
+        if are_best_before(first_new, old_links, earlier, items, distance, order)
+            and lists_pairs(graph, items, distance) {
+          can_stand_for(order, result, graph)
+        }
+      }
+    }
+  }
+
+  kept = old_links.map(link => Link { ..link, index: pair_index(items.size, link.a, link.b) })
+  added = best_of_batches(first_new, items, distance, order)
+  prove are_renumbered(kept, old_links, items.size)
+  prove every earlier: [Link<W>] {
+    every graph: [Link<W>] {
+      if is_total(order)
+          and are_best_before(first_new, old_links, earlier, items, distance, order)
+          and lists_pairs(graph, items, distance) {
+        can_stand_for(order, kept + added, graph)
+      }
+    }
+  } by {
+    if is_total(order)
+        and are_best_before(first_new, old_links, earlier, items, distance, order)
+        and lists_pairs(graph, items, distance) {
+      candidates_stand_for_all_pairs(
+        old_links, kept, added, earlier, graph, first_new, items, distance, order,
+      )
+    }
+  }
+
+  kept + added
+}
+
+// Measures each pair that has a new item, and returns the links of each batch's best tree.
+//
+// A single run over all the items would search the old ones' offers at every step, which takes time
+// for each old pair. A batch has only as many old items as there are new ones, so it measures at
+// least half of the pairs that it looks at. The last may have fewer, and costs less than the first.
+fn best_of_batches<T, W: Owned + Copy, E>(
+  first_new: Size,
+  items: [T],
+  distance: fn(T, T) -> W fails E,
+  order: Order<W>,
+) -> List<Link<W>> fails BadDistance | E {
+  require first_new < items.size
+  claim if fails BadDistance { a, b } {
+    b >= first_new and is_unordered(a, b, items, distance, order)
+  }
+
+  claim succeeds == can_measure_from(first_new, items, distance, order)
+  claim if succeeds {
+    stand_for_new_pairs(result, 0, first_new, items, distance, order)
+  }
+
   new_offers = first_offers(items, first_new, first_new + 1, items.size, distance, order)
 
   // The first batch reaches to the end of the list, so it also has the pairs of two new items.
-  var end: Size = items.size
+  var links = List<Link<W>>(), end: Size = items.size
   while end > 0 {
+    invariant stand_for_new_pairs(links, end, first_new, items, distance, order)
+    decreases end
+
     old_end = min(end, first_new)
     batch = Batch { start: max(old_end - (items.size - first_new), 0), end, first_new }
-    offers = first_offers(items, first_new, batch.start, old_end, distance, order) + new_offers
-    for branch in choose(batch, offers, items, distance, order) {
-      // Every batch starts with new_offers, but only the first has those pairs as its own.
+    var offers = first_offers(items, first_new, batch.start, old_end, distance, order)
+    proof offers_are_ready(offers, new_offers, batch, items, distance, order)
+    offers.extend(new_offers)
+    branches = choose(batch, offers, items, distance, order)
+
+    // Every batch starts with new_offers, but only the first has those pairs as its own.
+    spec before = links
+    spec chosen = branches.map(branch => branch.link)
+    for at, branch in branches {
+      invariant identical(links, before + chosen[..at].filter(link => link.a < end))
+
       if branch.link.a < end { links.push(branch.link) }
     }
 
+    spec own = chosen.filter(link => link.a < end)
+    proof batch_adds_its_pairs(before, own, branches, batch, items, distance, order)
     end = batch.start
   }
 

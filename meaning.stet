@@ -236,3 +236,15 @@ pub spec fn can_measure_all<T, W: Owned, E>(
     every a in 0..b { can_measure(a, b, items, distance, order) }
   }
 }
+
+// The same, for just the pairs that have one of the items from `first_new` on.
+pub spec fn can_measure_from<T, W: Owned, E>(
+  first_new: Int,
+  items: [T],
+  distance: fn(T, T) -> W fails E,
+  order: Order<W>,
+) -> Bool {
+  every b in first_new..items.size {
+    every a in 0..b { can_measure(a, b, items, distance, order) }
+  }
+}

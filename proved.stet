@@ -3,7 +3,8 @@
 import ./links { Edge, Goal, Link }
 import ./meaning {
   are_among, connects, continues, has_no_cycle, lists_pairs, part_count, part_of, is_route,
-  is_spanning_forest, is_stable_sort, no_worse_than, numbered, spans, up_to, without_cycles,
+  is_spanning_forest, is_stable_sort, is_total, no_worse_than, numbered, spans, up_to,
+  without_cycles,
 }
 import ./proofs/parts
 import ./proofs/ranking
@@ -292,6 +293,42 @@ pub fn of_any_distances(
 ) -> Forest<Int> {
   items = List<Size>.filled_by(item_count, item => item)
   spanning.of_distances_with(items, (a, b) => look_up(rows, a, b), is_at_most, goal)
+}
+
+// The same for adding items. As for edges above, it also shows that the two calls' claims fit
+// together.
+pub fn items_can_come_later(
+  item_count: Size,
+  old_item_count: Size,
+  rows: [List<Int?>],
+  take is_at_most: fn(Int, Int) -> Bool,
+  goal: Goal,
+) -> ProofOnly<Bool> {
+  require old_item_count <= item_count
+  claim if succeeds { result }
+
+  items = List<Size>.filled_by(item_count, item => item)
+  whole = spanning.of_distances_with(items, (a, b) => look_up(rows, a, b), is_at_most, goal)
+  var grown = spanning.of_distances_with(
+    items[..old_item_count],
+    (a, b) => look_up(rows, a, b),
+    is_at_most,
+    goal,
+  )
+  grown.add_items(items, (a, b) => look_up(rows, a, b))
+  spec rule = every earlier: [Link<Int>] {
+    every graph: [Link<Int>] {
+      if is_total(whole.ordering())
+          and lists_pairs(earlier, items[..old_item_count], (a, b) => look_up(rows, a, b))
+          and lists_pairs(graph, items, (a, b) => look_up(rows, a, b)) {
+        grown.is_best_for(graph)
+          and whole.is_best_for(graph)
+          and identical(grown.ordering(), whole.ordering())
+      }
+    }
+  }
+
+  proof_only(rule)
 }
 
 pub data NoDistance {}

@@ -11,9 +11,9 @@ import ./dense
 import ./groups
 import ./links { Order }
 import ./meaning {
-  are_among, are_best, can_measure_all, are_numbered_from, can_rank_all, can_stand_for, connects,
-  continues, has_no_cycle, has_pairs_in_order, is_total, is_unordered, lists_pairs, no_worse_than,
-  numbered,
+  are_among, are_best, can_measure_all, can_measure_from, are_numbered_from, can_rank_all,
+  can_stand_for, connects, continues, has_no_cycle, has_pairs_in_order, is_total, is_unordered,
+  lists_pairs, no_worse_than, numbered,
 }
 import ./proofs/pairs
 import ./proofs/parts
@@ -136,6 +136,7 @@ pub fn of_distances<T, W: Ordered + Owned + Copy, E>(
 ) -> Forest<W> fails BadDistance | E {
   claim succeeds == can_measure_all(items, distance, natural_order<W>(goal))
   claim if succeeds { result.item_count == items.size and result.is_natural(goal) }
+  claim if succeeds { result.is_from_distances() }
   claim if succeeds {
     every graph: [Link<W>] {
       if lists_pairs(graph, items, distance) { result.is_best_for(graph) }
@@ -161,6 +162,7 @@ pub fn of_distances_with<T, W: Owned + Copy, E>(
   }
 
   claim succeeds == can_measure_all(items, distance, Order { is_at_most, goal })
+  claim if succeeds { result.is_from_distances() }
   claim if succeeds { identical(result.ordering(), Order { is_at_most, goal }) }
   claim if succeeds and is_total(Order { is_at_most, goal }) {
     every graph: [Link<W>] {
@@ -298,9 +300,55 @@ pub fn Forest.add_items<W: Owned + Copy, T, E>(
   items: [T],
   distance: fn(T, T) -> W fails E,
 ) fails CantAddItems | BadDistance | E {
+  spec before = old self
+  claim succeeds
+    == (before.is_from_distances()
+      and before.item_count <= items.size
+      and can_measure_from(before.item_count, items, distance, before.ordering()))
+
+  claim if not before.is_from_distances() { fails CantAddItems.made_from_edges }
+  claim if before.is_from_distances() and items.size < before.item_count {
+    fails CantAddItems.short_list(size, item_count)
+      and size == items.size
+      and item_count == before.item_count
+  }
+
+  claim if fails BadDistance { a, b } {
+    b >= before.item_count and is_unordered(a, b, items, distance, before.ordering())
+  }
+
+  claim if fails or items.size == before.item_count { identical(self, before) }
+  claim if succeeds {
+    @item_count == items.size and identical(@ordering(), before.ordering()) and @is_from_distances()
+  }
+
+  claim if succeeds {
+    every earlier: [Link<W>] {
+      every graph: [Link<W>] {
+        if before.is_best_for(earlier)
+            and lists_pairs(earlier, items[..before.item_count], distance)
+            and lists_pairs(graph, items, distance) {
+          @is_best_for(graph)
+        }
+      }
+    }
+  }
+
   if @source is not :distances { fail CantAddItems.made_from_edges }
   if items.size < @item_count { fail CantAddItems.short_list(items.size, @item_count) }
-  if items.size == @item_count { return }
+  if items.size == @item_count {
+    prove every earlier: [Link<W>] {
+      every graph: [Link<W>] {
+        if lists_pairs(earlier, items, distance) and lists_pairs(graph, items, distance) {
+          identical(earlier, graph)
+        }
+      }
+    } by {
+      dense.pairs_have_one_list(earlier, graph, items, distance)
+    }
+
+    return
+  }
 
   candidates = dense.candidates(@links, @item_count, items, distance, @order)
   self = assemble(items.size, sparse.regrow(items.size, candidates, @order), @order, :distances)

@@ -51,3 +51,9 @@ pub proof fn pairs_are_counted<W: Owned>(graph: [Link<W>], item_count: Int) {
     prove graph.first() is none
   }
 }
+
+pub proof fn pairs_keep_their_order<W: Owned>(graph: [Link<W>], item_count: Int, x: Int, y: Int) {
+  require has_pairs_in_order(graph, item_count), 0 <= x < graph.size, 0 <= y < graph.size
+  claim (x < y)
+    == (graph[x].a < graph[y].a or (graph[x].a == graph[y].a and graph[x].b < graph[y].b))
+}
