@@ -11,7 +11,7 @@ import ./proofs/ranking
 import ./proofs/regrowth
 import ./proofs/ties
 import ./proofs/totals { cost, count_within }
-import ./spanning { Forest }
+import ./spanning { BadRecord, Forest }
 
 // Rule 1: the links are edges of the graph, connect everything that it does, and have no cycle.
 pub proof fn forest_spans_the_graph<W: Owned>(forest: Forest<W>, graph: [Link<W>]) {
@@ -254,6 +254,20 @@ pub fn edges_can_come_later<W: Ordered + Owned + Copy>(
   proof_only(grown.item_count == whole.item_count and identical(grown.links, whole.links))
 }
 
+// Rules 8 and 11: a forest's own record is never refused, and gives it back.
+pub fn saving_loses_nothing<W: Ordered + Owned + Copy>(
+  item_count: Size,
+  edges: [Edge<W>],
+  goal: Goal,
+) -> ProofOnly<Bool> {
+  claim if succeeds { result }
+  claim never fails BadRecord
+
+  forest = spanning.of_edges(item_count, edges, goal)
+  restored = spanning.restore(forest.save())
+  proof_only(restored.is_best_for(numbered(edges)) and identical(restored.links, forest.links))
+}
+
 // The rules above say "better" and "worse" by the package's own comparison, so this says what that
 // is.
 pub proof fn better_is_lighter_or_heavier(
@@ -348,6 +362,19 @@ pub proof fn rules_hold_for_ints_and_floats(ints: Forest<Int>, floats: Forest<F6
 
   // Without this, they'd be proved only for Ints.
   use_each_rule(floats, [], [], item, 0.0)
+}
+
+// The same goes for the calls that add edges, save and restore.
+pub fn calls_hold_for_ints_and_floats(
+  item_count: Size,
+  ints: [Edge<Int>],
+  floats: [Edge<F64>],
+  goal: Goal,
+) {
+  _ = edges_can_come_later(item_count, ints, 0, 0, goal)
+  _ = edges_can_come_later(item_count, floats, 0, 0, goal)
+  _ = saving_loses_nothing(item_count, ints, goal)
+  _ = saving_loses_nothing(item_count, floats, goal)
 }
 
 proof fn use_each_rule<W: Owned + Copy>(

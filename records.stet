@@ -2,6 +2,7 @@
 import json { Json }
 import ./dense
 import ./links { Goal, Link, Order }
+import ./proofs/pairs { pair_number }
 
 // Its numbers are Ints, as an Edge's are, so that a bad one is refused with a reason.
 pub data Record<W: Owned> { item_count: Int, goal: Goal, source: Source, links: List<SavedLink<W>> }
@@ -53,6 +54,9 @@ internal fn Source.edge_count(self, item_count: Size) -> Size {
 // Returns the record's links, once it has passed every check but the one for a cycle.
 pub fn checked_links<W: Owned + Copy>(record: Record<W>, order: Order<W>) -> List<Link<W>>
     fails BadRecord {
+  claim succeeds == is_well_formed(record, order)
+  claim if succeeds { are_saved_as(result, record.links) }
+
   if not record.has_possible_counts() { fail :impossible_count }
   item_count: Size = record.item_count
 
@@ -64,6 +68,9 @@ pub fn checked_links<W: Owned + Copy>(record: Record<W>, order: Order<W>) -> Lis
   var checked = List<Link<W>>()
   checked.reserve(record.links.size)
   for position, SavedLink { index, a, b, weight } in record.links {
+    invariant are_saved_as(checked, record.links[..position])
+    invariant every done in 0..position { fits(record.links[done], record, order) }
+
     if not (0 <= a < item_count and 0 <= b < item_count) { fail :unknown_end(position) }
     if not order.can_rank(weight) { fail :unordered_weight(position) }
     if not 0 <= index < edge_count { fail :index_out_of_range(position) }
@@ -76,6 +83,10 @@ pub fn checked_links<W: Owned + Copy>(record: Record<W>, order: Order<W>) -> Lis
 
   if find_repeated_index(checked) is some(index) { fail :repeated_index(index) }
   for position in 1..checked.size {
+    invariant every done in 1..position {
+      follows(record.links[done], record.links[done - 1], order)
+    }
+
     if not order.precedes(checked[position - 1], checked[position]) { fail :out_of_order(position) }
   }
 
@@ -91,11 +102,59 @@ fn Record.has_possible_counts(self) -> Bool {
 }
 
 fn find_repeated_index<W: Owned>(checked: [Link<W>]) -> Size? {
+  claim (result is none) == checked.all_distinct(link => link.index)
+
   var indexes = checked.map(link => link.index)
+  spec unsorted = indexes
   indexes.sort()
+  proof permutation_distinct(indexes, unsorted, index => index)
   for at in 1..indexes.size {
+    invariant every done in 1..at { indexes[done - 1] < indexes[done] }
+
     if indexes[at - 1] == indexes[at] { return indexes[at] }
   }
 
   none
+}
+
+// The claims about records are written in terms of these definitions, which are never compiled.
+
+pub spec fn are_saved_as<W: Owned>(links: [Link<W>], saved: [SavedLink<W>]) -> Bool {
+  links.size == saved.size and every at, link in links {
+    link.index == saved[at].index
+      and link.a == saved[at].a
+      and link.b == saved[at].b
+      and identical(link.weight, saved[at].weight)
+  }
+}
+
+// Whether a record has none of the faults that BadRecord names, apart from a cycle.
+pub spec fn is_well_formed<W: Owned>(record: Record<W>, order: Order<W>) -> Bool {
+  0 <= record.item_count <= Size.max_items()
+    and match record.source {
+      :edges(count) => 0 <= count <= Size.largest() and (count == 0 or record.item_count > 0)
+      :distances => record.links.size >= record.item_count - 1
+    }
+    and (every link in record.links { fits(link, record, order) })
+    and record.links.all_distinct(link => link.index)
+    and every at in 1..record.links.size { follows(record.links[at], record.links[at - 1], order) }
+}
+
+spec fn fits<W: Owned>(link: SavedLink<W>, record: Record<W>, order: Order<W>) -> Bool {
+  count = record.item_count
+  0 <= link.a < count
+    and 0 <= link.b < count
+    and order.is_at_most(link.weight, link.weight)
+    and match record.source {
+      :edges(edge_count) => 0 <= link.index < edge_count
+      :distances => link.a < link.b
+        and link.index == pair_number(count, link.a, link.b)
+        and 0 <= link.index < count * (count - 1) / 2
+    }
+}
+
+// Whether a link is worse than another, or ties with it and is later.
+spec fn follows<W: Owned>(link: SavedLink<W>, other: SavedLink<W>, order: Order<W>) -> Bool {
+  not order.is_better(link.weight, other.weight)
+    and (order.is_better(other.weight, link.weight) or other.index < link.index)
 }

@@ -12,13 +12,13 @@ import ./groups
 import ./links { Order }
 import ./meaning {
   are_among, are_best, can_measure_all, can_measure_from, are_numbered_from, can_rank_all,
-  can_stand_for, connects, continues, has_no_cycle, has_pairs_in_order, is_total, is_unordered,
-  lists_pairs, no_worse_than, numbered,
+  can_stand_for, connects, continues, has_no_cycle, has_pair, part_of, up_to, has_pairs_in_order,
+  is_total, is_unordered, lists_pairs, no_worse_than, numbered,
 }
 import ./proofs/pairs
 import ./proofs/parts
 import ./proofs/regrowth
-import ./records
+import ./records { are_saved_as, is_well_formed }
 import ./sparse
 import ./trees { Branch, Trees }
 
@@ -357,6 +357,8 @@ pub fn Forest.add_items<W: Owned + Copy, T, E>(
 // Returns a plain record of the forest, which can be written as JSON if its weights can. It has the
 // goal, but not the order, the items or the distance function.
 pub fn Forest.save<W: Owned + Copy>(self) -> Record<W> {
+  claim @is_saved_as(result)
+
   Record {
     item_count: @item_count,
     goal: @order.goal,
@@ -367,6 +369,10 @@ pub fn Forest.save<W: Owned + Copy>(self) -> Record<W> {
 
 // Returns the forest that gave a record, if its weights were in their own order.
 pub fn restore<W: Ordered + Owned + Copy>(record: Record<W>) -> Forest<W> fails BadRecord {
+  claim if succeeds {
+    result.is_saved_as(record) and result.is_natural(record.goal)
+  }
+
   restore_with(record, in_natural_order)
 }
 
@@ -375,13 +381,52 @@ pub fn restore_with<W: Owned + Copy>(
   record: Record<W>,
   take is_at_most: fn(W, W) -> Bool,
 ) -> Forest<W> fails BadRecord {
+  claim if succeeds {
+    result.is_saved_as(record)
+      and identical(result.ordering(), Order { is_at_most, goal: record.goal })
+      and is_well_formed(record, result.ordering())
+      and has_no_cycle(result.links)
+  }
+
+  claim every original: Forest<W> {
+    every graph: [Link<W>] {
+      if original.could_give(record, graph, Order { is_at_most, goal: record.goal }) {
+        succeeds and result.is_best_for(graph)
+      }
+    }
+  }
+
   order = Order { is_at_most, goal: record.goal }
+  prove every original: Forest<W> {
+    every graph: [Link<W>] {
+      if original.could_give(record, graph, order) { is_well_formed(record, order) }
+    }
+  } by {
+    real_records_are_well_formed(original, graph, record)
+  }
+
   saved = records.checked_links(record, order)
+  spec ordering = order
   branches = sparse.grow_ranked(record.item_count, saved, order)
   forest = assemble(record.item_count, branches, order, record.source)
+  proof forest_has_no_cycle(forest)
+  proof parts.links_connect_their_ends(saved)
+  proof parts.forests_are_smallest(forest.links, saved)
+  prove every original: Forest<W> {
+    every graph: [Link<W>] {
+      if original.could_give(record, graph, ordering) { identical(forest.links, saved) }
+    }
+  } by {
+    prove identical(original.links, saved)
+    prove can_rank_all(ordering, saved)
+    regrowth.forests_keep_every_link(ordering, forest.links, saved)
+  }
 
   // Prim's algorithm leaves out just the links that close a cycle.
   for position, link in saved {
+    invariant position <= forest.links.size
+      and identical(forest.links[..position], saved[..position])
+
     if forest.links.get(position)?.index != link.index { fail :cycle(position) }
   }
 
@@ -543,13 +588,30 @@ pub spec fn Forest.is_best_for(self, graph: [Link<W>]) -> Bool {
     })
     and are_best(@order, @links, graph)
     and match @source {
-      :edges(count) => graph.size == count
+      :edges(count) => graph.size == count and count <= Size.largest()
       :distances => has_pairs_in_order(graph, @item_count)
         and every edge in graph { edge.a < edge.b }
     }
 }
 
 pub spec fn Forest.is_from_distances(self) -> Bool { @source is :distances }
+
+pub spec fn Forest.is_saved_as(self, record: Record<W>) -> Bool {
+  record.item_count == @item_count
+    and record.goal == @order.goal
+    and record.source == @source
+    and are_saved_as(@links, record.links)
+}
+
+// Whether this is a forest in this order, is the best for a graph, and is saved as this record.
+internal spec fn Forest.could_give(
+  self,
+  record: Record<W>,
+  graph: [Link<W>],
+  order: Order<W>,
+) -> Bool {
+  identical(@order, order) and @is_best_for(graph) and @is_saved_as(record)
+}
 
 // The index that the next edge would get.
 pub spec fn Forest.next_index(self) -> Int {

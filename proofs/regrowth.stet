@@ -2,10 +2,11 @@
 import ../links { Edge, Link, Order }
 import ../meaning {
   are_among, are_best, are_numbered_from, can_rank_all, can_stand_for, connects, continues, covers,
-  has_no_cycle, is_ascending, is_total, up_to,
+  has_no_cycle, is_ascending, is_total, up_to, without_cycles,
 }
 import ./parts
 import ./ranking
+import ./ties
 
 pub proof fn links_cover_themselves<W: Owned>(order: Order<W>, links: [Link<W>], edge: Link<W>) {
   require are_among([edge], links), order.can_rank(edge.weight)
@@ -160,4 +161,25 @@ proof fn next_link_is_matched<W: Owned>(
 
     parts.more_links_connect_more(up_to(order, theirs, ours[at]), theirs[..at])
   }
+}
+
+// A graph that's in order and has no cycle is its own best forest.
+pub proof fn forests_keep_every_link<W: Owned>(
+  order: Order<W>,
+  links: [Link<W>],
+  graph: [Link<W>],
+) {
+  require is_ascending(order, graph), has_no_cycle(graph)
+  require are_best(order, links, graph), has_no_cycle(links)
+  claim identical(links, graph)
+
+  ties.best_links_close_no_cycle(order, links, graph)
+  no_cycle_is_dropped(graph)
+}
+
+proof fn no_cycle_is_dropped<W: Owned>(links: [Link<W>]) {
+  require has_no_cycle(links)
+  claim identical(without_cycles(links), links)
+
+  if links.size > 0 { no_cycle_is_dropped(links[..links.size - 1]) }
 }
