@@ -1,7 +1,10 @@
 # Notes
 
 ## Open questions about the spec
-None.
+- **Should restoring limit the number of items?** A record of 70 bytes can name billions of items
+  with no edges, which a real forest could have, and restoring it can run out of memory. The ticket
+  gives no limit, so only a count that no list can hold (over 2^48) is refused, and README.md says
+  to look at `item_count` first.
 
 ## Rules that must always hold
 1. My forest connects everything that my edges connect, has no cycle, and no other such forest has
@@ -32,3 +35,8 @@ None.
 ## Other rules
 - "About as much as sorting" means growing as a sort of shuffled edges does. The owner accepts the
   times in README.md, and wants it to stay Prim's algorithm.
+- If a forest was made from edges and the list is also too short, the reason given is the edges.
+- If several new pairs are bad, the one that's reported may not be the one that starting again would
+  report. If a record has several faults, only one is named.
+- A record with edges but no items has an impossible count. One with more links than edges is
+  refused for its indexes.

@@ -1,5 +1,5 @@
 # spanning
-Minimum and maximum spanning forests by Prim's algorithm, from a list of edges or from a distance function. A forest then gives bottleneck paths and single-linkage groups.
+Minimum and maximum spanning forests by Prim's algorithm, from a list of edges or from a distance function. A forest then gives bottleneck paths and single-linkage groups. It can take more edges or items later, and be saved from one run to the next.
 
 Add it with `stet add DIR local/spanning`, where DIR is this folder.
 
@@ -57,14 +57,53 @@ A weight that isn't at most itself is refused, which catches a `<` written for `
 
 Groups have `members`, which lists each group's items, and `group_of`, which gives each item's group. Items ascend within a group, and groups are in the order of their first items.
 
+## Growing, saving and restoring
+However you grow, save and restore a forest, you get exactly the one that everything at once would give. It keeps its goal and its order of weights, and a call that fails leaves it as it was.
+
+```stet
+import json
+import local/spanning { Edge }
+
+fn gap(a: Int, b: Int) -> Int { (a - b).abs() }
+
+fn main() {
+  var network = spanning.of_edges(3, [Edge(0, 1, 4), Edge(1, 2, 6)])
+  network.add_edges(1, [Edge(2, 3, 3), Edge(0, 2, 5)])  // One new item, and two new edges.
+  Console.print("{network.links.map(link => link.index)}")  // [2, 0, 3]
+
+  text = json.encode(spanning.of_distances([1, 9, 2], gap).save())
+  var tree = spanning.restore(json.decode<spanning.Record<Int>>(text))
+  tree.add_items([1, 9, 2, 8], gap)  // This measures only the three new pairs.
+  Console.print("{tree.split_into(2).members}")  // [[0, 2], [1, 3]]
+}
+```
+
+| Call | What it does | It fails with |
+|-|-|-|
+| `add_edges(new_item_count, edges)` | Adds items, which are numbered on from the old ones, and edges between any items. The edges' indexes follow those of all earlier edges or pairs, kept or not. From then on the forest counts as made from edges, even if you added none. | `BadEdge`, with the index that the edge would have had, or `TooManyEdges` after 2^56 in all |
+| `add_items(items, distance)` | Grows a forest that was made from distances. `items` is the whole list, with the old ones first. It calls `distance` once for each pair that has a new item, with the earlier item first. Indexes follow the pairs of the longer list, so old links' can change. | `CantAddItems`, which is `made_from_edges` or `short_list`, before anything is measured. Otherwise as `of_distances` does |
+| `save()` | Gives a `Record`, with the `item_count`, `goal`, `source` and `links`. It can be written as JSON if the weights can. | |
+| `restore(record)`, `restore_with(record, is_at_most)` | Gives the forest back, without measuring anything. Use the second if you made it with an order of your own. | `BadRecord` |
+
+`BadRecord` is `impossible_count`, `unknown_end`, `unordered_weight`, `index_out_of_range`, `repeated_index`, `out_of_order` or `cycle`. For distances, it may also be `wrong_pair`, where a link's index isn't its pair's or its later item comes first, or `unconnected_item`. A Record's JSON counts as saved data, so `stet accept` records its layout in your program.
+
+**What can't be checked.** A forest keeps neither your items nor your distance function, and a record has neither those nor your order, nor the edges that were dropped. So these can give a wrong forest with no warning:
+- Old items that have changed or moved, or another distance function, in `add_items`.
+- Another order, including `restore` in place of `restore_with`, if the links happen to be in that order too.
+- A record that was changed, but still looks like some forest's. A weight, an end, a count or the goal may be wrong, or a link of a forest of edges may be missing. Nor can it tell whether the pairs that were dropped could really have lost, as they couldn't all if the links have the worst weight that there is.
+
+A small record can name billions of items with no edges, and restoring it takes memory for each. So if you don't trust a record, look at its `item_count` first. And if your order isn't total, a forest's own record may be refused as `out_of_order`.
+
 ## Cost
 - **An edge list** takes one sort of the edges, and then close to linear time in the items and edges. With random weights, that's in all about 1.5 times as long as the sort with 1,000 edges for each item, 2 times with 10 for each, and 4 times on a grid of 1,000 by 1,000. With 2 million items and one random edge for each, it's 8 to 10 times (about 2 s), mostly in cache misses. Weights that are tied or already in order speed up only the sort, so the whole can then take 20 to 70 times as long as that. bench/main.stet times some others.
 - **Every item** costs time and memory, even one with no edges. So number your items from 0, and don't use large ids as their numbers.
 - **A distance function** takes quadratic time and linear memory. 30,000 points in a plane take 1 to 2 s, and 120,000 numbers about 35 s and 16 MB.
+- **Adding edges** costs about as much as making a forest of the old links and the new edges, and **restoring** as much as making one of its links. Each call goes through the whole forest, so add many at a time.
+- **Adding items** takes time in proportion to the new pairs, then about as long as an edge list with two or three edges for each item, and linear memory. Adding 100 hashes to 50,000 takes 0.1 s, where those took 5 s. At worst, it takes about 1.2 times as long as starting again with 1,000 items or more, and up to 4 times with a handful.
 - **Groups** take linear time. **A path** takes time in proportion to its length, or constant time if there's none.
 
 ## What's proved
-Here "the graph" is your edges, or for a distance function, an edge for each pair in the order above, with that pair's distance as its weight. proved.stet states these rules, and meaning.stet defines their words.
+Here "the graph" is your edges, or for a distance function, an edge for each pair in the order above, with that pair's distance as its weight. For a forest that has grown, it's everything that you've given it so far. proved.stet states these rules, and meaning.stet defines their words.
 
 **The forest**
 - Its links are edges of the graph, with the right ends, weights and indexes. They connect everything that the graph does and have no cycle, and `tree_count()` is the graph's number of parts.
@@ -80,13 +119,19 @@ Here "the graph" is your edges, or for a distance function, an edge for each pai
 - In `groups_at`, two items share a group exactly when the graph's edges that are no worse than the threshold connect them.
 - `split_into` gives exactly that many groups, which are what the forest connects without its last links.
 
+**Growing, saving and restoring**
+- After any rounds of these, all of the above still holds, and the links, with their indexes and order, are those that everything at once would give. For `add_items`, that assumes the same old items and distance function, and for restoring, the same order.
+- Growing keeps the goal and the order, and a call that fails leaves the forest as it was.
+- A forest's own record is never refused. A record that's accepted has none of the faults that `BadRecord` names, and gives a forest with just its count, goal, source and links.
+
 **Refusals**
 - An edge list is refused exactly when an edge has an unknown end or a weight that isn't at most itself, and the failure names the first such edge. A distance function is refused exactly when, for some pair, it fails or gives such a weight, and `BadDistance` names such a pair (unless your function passed it on from another forest).
+- `add_edges` is refused in the same way, or when the indexes run out, and names the first bad edge by the index that it would have had. `add_items` is refused exactly when the forest was made from edges or the list is too short, each with its own reason, or when a pair with a new item fails as above.
 - A path is refused exactly when an item doesn't exist, and the failure names it. A threshold is refused exactly when it isn't at most itself. A count is refused exactly when it's below the number of trees or above the number of items, and the failure has that range.
 
 **Where the proofs stop**
 - An order of your own has to be total, and a distance function has to have no effects. Nothing checks either.
-- A generic function is proved for the types that this package gives it. Those are Int and F64 weights, except that the best total is only for Int. That a distance function gives the best tree is proved for any table of Int distances, and for the functions in the demo, the benchmark and the scripts.
+- A generic function is proved for the types that this package gives it. Those are Int and F64 weights, except that the best total is only for Int. That a distance function gives the best tree, at once or by `add_items`, is proved for any table of Int distances, and for the functions without effects in the demo, the benchmark and the scripts.
 - They're about calls that return, and don't rule out a panic. They assume the claims of Stet's standard library, such as that its sort is stable.
 
 **Checked at run time:** that a new forest's trees have no cycle, which the proofs then rely on, and some indexes and sums. One that failed would panic, and not give a wrong answer.
@@ -95,5 +140,7 @@ Here "the graph" is your edges, or for a distance function, an edge for each pai
 - That valid input doesn't panic. The tests compare forests, paths and groups with a plain model, on generated graphs, and compare the links on thousands of small graphs and with another library's at 300,000 items.
 - Other types of weight, such as Text and tuples, and the failures' messages.
 - That an order that isn't total still gives a spanning forest.
-- That a distance function is called once for each pair, and that a path visits no item twice.
-- The costs. tests/memory.tests limits the bytes that making a forest or finding a path allocates, such as to 300 for each item of a distance function. test/costs.stet fails if making a forest takes two or three times as long as it does now, against a sort or a bare loop over the pairs. It also fails if groups, or a short or missing path for every item, take far longer than making the forest.
+- That a distance function is called once for each pair, or each new pair, and that a path visits no item twice.
+- That a grown or restored forest gives the very same paths and groups, and not just ones that meet the rules above.
+- Which reason a bad record is given, and that a record comes back from JSON unchanged.
+- The costs. tests/memory.tests limits the bytes that making a forest, adding items or finding a path allocates, such as to 300 for each item of a distance function. test/costs.stet fails if making a forest takes two or three times as long as it does now, against a sort or a bare loop over the pairs. It also fails if groups, or a short or missing path for every item, take far longer than making the forest, or if growing or restoring takes three times as long as making a forest of the same links and edges, or items. test/photos.stet grows a forest of 50,100 hashes.

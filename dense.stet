@@ -1,12 +1,13 @@
 // Prim's algorithm for a distance function. It measures each pair once, when the first of the two
-// joins the tree, and remembers only the best link to each item that's still outside.
+// joins the tree, and remembers only the best link to each item that's still outside. To add items,
+// it runs on one batch of the new pairs at a time.
 
 part proofs/batches, proofs/offers
 
 import ./links { Link, Order }
 import ./meaning {
   are_among, are_best, can_measure, can_measure_all, can_measure_from, can_rank_all, can_stand_for,
-  connects, up_to, covers, has_pair, is_measured, is_total, is_unordered, lists_pairs,
+  connects, covers, has_pair, is_measured, is_total, is_unordered, lists_pairs, up_to,
 }
 import ./proofs/growth { crosses, is_on_track }
 import ./proofs/pairs { pair_number }
@@ -211,9 +212,8 @@ fn first_offers<T, W: Owned, E>(
   offers
 }
 
-// Grows a batch's tree, given the links from its root to its other items.
-// Returns the tree's branches in the order that they grew. proofs/growth.stet says why they're the
-// best.
+// Grows a batch's tree, given the links from its root to its other items. Returns its branches in
+// the order that they grew. proofs/growth.stet says why they're the best.
 fn choose<T, W: Owned + Copy, E>(
   batch: Batch,
   take offers: List<Offer<W>>,

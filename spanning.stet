@@ -11,9 +11,9 @@ import ./dense
 import ./groups
 import ./links { Order }
 import ./meaning {
-  are_among, are_best, can_measure_all, can_measure_from, are_numbered_from, can_rank_all,
-  can_stand_for, connects, continues, has_no_cycle, has_pair, part_of, up_to, has_pairs_in_order,
-  is_total, is_unordered, lists_pairs, no_worse_than, numbered,
+  are_among, are_best, are_numbered_from, can_measure_all, can_measure_from, can_rank_all,
+  can_stand_for, connects, continues, has_no_cycle, has_pair, has_pairs_in_order, is_total,
+  is_unordered, lists_pairs, no_worse_than, numbered, part_of, up_to,
 }
 import ./proofs/pairs
 import ./proofs/parts
