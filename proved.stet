@@ -265,7 +265,11 @@ pub fn saving_loses_nothing<W: Ordered + Owned + Copy>(
 
   forest = spanning.of_edges(item_count, edges, goal)
   restored = spanning.restore(forest.save())
-  proof_only(restored.is_best_for(numbered(edges)) and identical(restored.links, forest.links))
+  proof_only(
+    restored.is_natural(goal)
+      and restored.is_best_for(numbered(edges))
+      and identical(restored.links, forest.links)
+  )
 }
 
 // The rules above say "better" and "worse" by the package's own comparison, so this says what that

@@ -12,7 +12,7 @@ import ./groups
 import ./links { Order }
 import ./meaning {
   are_among, are_best, are_numbered_from, can_measure_all, can_measure_from, can_rank_all,
-  can_stand_for, connects, continues, has_no_cycle, has_pair, has_pairs_in_order, is_total,
+  can_stand_for, connects, continues, covers, has_no_cycle, has_pair, has_pairs_in_order, is_total,
   is_unordered, lists_pairs, no_worse_than, numbered, part_of, up_to,
 }
 import ./proofs/pairs
@@ -269,11 +269,7 @@ pub fn Forest.add_edges<W: Owned + Copy>(edit self, new_item_count: Size, edges:
     }
   } by {
     if before.is_best_for(earlier) and continues(graph, earlier, edges) {
-      next_index_counts_edges(before, earlier)
-      added = all[before.links.size..]
-      prove identical(all, before.links + added) and identical(graph, earlier + added)
-      regrowth.links_stand_for_their_graph(@order, before.links, earlier, added)
-      prove can_stand_for(@order, all, graph)
+      links_and_edges_stand_for_all(before, earlier, edges, all, graph, item_count)
     }
   }
 }
@@ -369,10 +365,6 @@ pub fn Forest.save<W: Owned + Copy>(self) -> Record<W> {
 
 // Returns the forest that gave a record, if its weights were in their own order.
 pub fn restore<W: Ordered + Owned + Copy>(record: Record<W>) -> Forest<W> fails BadRecord {
-  claim if succeeds {
-    result.is_saved_as(record) and result.is_natural(record.goal)
-  }
-
   restore_with(record, in_natural_order)
 }
 
@@ -414,12 +406,15 @@ pub fn restore_with<W: Owned + Copy>(
   proof parts.forests_are_smallest(forest.links, saved)
   prove every original: Forest<W> {
     every graph: [Link<W>] {
-      if original.could_give(record, graph, ordering) { identical(forest.links, saved) }
+      if original.could_give(record, graph, ordering) {
+        identical(forest.links, saved) and forest.is_best_for(graph)
+      }
     }
   } by {
     prove identical(original.links, saved)
     prove can_rank_all(ordering, saved)
     regrowth.forests_keep_every_link(ordering, forest.links, saved)
+    same_links_are_as_good(forest, original, graph)
   }
 
   // Prim's algorithm leaves out just the links that close a cycle.

@@ -114,3 +114,46 @@ proof fn pairs_make_one_tree<W: Owned>(forest: Forest<W>, graph: [Link<W>]) {
 
   parts.forests_count_parts(forest.links, forest.item_count)
 }
+
+proof fn links_and_edges_stand_for_all<W: Owned>(
+  forest: Forest<W>,
+  earlier: [Link<W>],
+  edges: [Edge<W>],
+  candidates: [Link<W>],
+  graph: [Link<W>],
+  item_count: Int,
+) {
+  spec kept = forest.links.size
+
+  require forest.is_best_for(earlier),
+    continues(graph, earlier, edges),
+    item_count >= forest.item_count
+  require candidates.size >= kept, identical(candidates[..kept], forest.links)
+  require are_numbered_from(forest.next_index(), candidates[kept..], edges)
+  require every edge in edges {
+    edge.a < item_count and edge.b < item_count and forest.order.can_rank(edge.weight)
+  }
+
+  claim is_total(forest.order) and can_stand_for(forest.order, candidates, graph)
+  claim graph.size == forest.next_index() + edges.size
+  claim every at, edge in graph {
+    edge.index == at and edge.a < item_count and edge.b < item_count
+  }
+
+  next_index_counts_edges(forest, earlier)
+  added = candidates[kept..]
+  prove identical(candidates, forest.links + added) and identical(graph, earlier + added)
+  regrowth.links_stand_for_their_graph(forest.order, forest.links, earlier, added)
+}
+
+proof fn same_links_are_as_good<W: Owned>(forest: Forest<W>, other: Forest<W>, graph: [Link<W>]) {
+  require other.is_best_for(graph), identical(forest.links, other.links)
+  require forest.item_count == other.item_count, forest.source == other.source
+  require identical(forest.order, other.order)
+  claim forest.is_best_for(graph)
+
+  prove every edge in graph { covers(forest.order, forest.links, edge) } by {
+    theirs = up_to(other.order, other.links, edge)
+    parts.more_links_connect_more(theirs, up_to(forest.order, forest.links, edge))
+  }
+}

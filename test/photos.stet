@@ -1,6 +1,7 @@
 // Grows a forest of 50,100 photos' hashes, whose distance is the number of bits that differ.
+import json
 import random
-import spanning
+import spanning { Edge }
 import unix { Process }
 
 data Mismatch { what: Text }
@@ -31,7 +32,12 @@ fn main() {
   if (grown - made) * 20 > made - start { fail Mismatch { what: "the time to add 100" } }
   if forest.links != whole.links { fail Mismatch { what: "the links after adding 100" } }
 
-  var half = spanning.of_distances(hashes[..25_050], bits_apart)
+  text = json.encode(spanning.of_distances(hashes[..25_050], bits_apart).save())
+  var half = spanning.restore(json.decode<spanning.Record<Int>>(text))
   half.add_items(hashes, bits_apart)
   if half.links != whole.links { fail Mismatch { what: "the links after adding half" } }
+
+  // The prover needs this call too: it can't check of_edges' claims in a program that has none.
+  plain = spanning.of_edges(hashes.size, whole.links.map(link => Edge(link.a, link.b, link.weight)))
+  if half.groups_at(15) != plain.groups_at(15) { fail Mismatch { what: "the groups" } }
 }
