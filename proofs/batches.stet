@@ -102,15 +102,9 @@ proof fn batch_adds_its_pairs<T, W: Owned, E>(
 
   more = links + own
   prove every link in chosen { is_in_batch(link, batch, items, distance, order) }
-  prove every link in own {
-    is_in_batch(link, batch, items, distance, order) and link.a < batch.end
-  }
 
   prove chosen.all_distinct(link => (link.a, link.b))
-  prove own.all_distinct(link => (link.a, link.b))
-  prove more.all_distinct(link => (link.a, link.b))
   if is_total(order) {
-    prove can_rank_all(order, more) and can_rank_all(order, chosen)
     prove every link in chosen { covers(order, more, link) } by {
       if link.a < batch.end {
         regrowth.links_cover_themselves(order, more, link)
@@ -155,7 +149,6 @@ proof fn old_pair_stays_covered<W: Owned>(
     if not order.precedes(was, link) { connects(good, link.a, link.b) }
   } by {
     prove not order.precedes(edge, kept[at])
-    prove are_among([kept[at]], good)
     parts.links_connect_their_ends(good)
   }
 
@@ -200,10 +193,11 @@ proof fn old_pairs_are_covered<T, W: Owned, E>(
   require edge.index < graph.size, identical(graph[edge.index], edge), edge.b < first_new
   claim order.can_rank(edge.weight) and covers(order, kept, edge)
 
-  regrowth.best_links_differ(order, links, earlier)
   prove has_pair(earlier, edge.a, edge.b)
+
   if earlier.first_where(was => was.a == edge.a and was.b == edge.b) is some(was) {
-    prove is_like(edge, was)
+    // Both lists put the old pairs in dictionary order, so their ties go the same way.
+    regrowth.best_links_differ(order, links, earlier)
     prove every at, link in kept { (edge.index < link.index) == (was.index < links[at].index) } by {
       pairs.pairs_keep_their_order(graph, items.size, edge.index, link.index)
       pairs.pairs_keep_their_order(earlier, first_new, was.index, links[at].index)
@@ -231,25 +225,18 @@ proof fn candidates_stand_for_all_pairs<T, W: Owned, E>(
 
   all = kept + added
   regrowth.best_links_differ(order, links, earlier)
-  prove every link in links { link.b < first_new and is_measured(link, items, distance) }
-  prove every link in kept { link.b < first_new and is_measured(link, items, distance) }
-  prove links.all_distinct(link => (link.a, link.b))
-  prove all.all_distinct(link => (link.a, link.b))
   prove every link in all {
     link.index < graph.size and identical(graph[link.index], link)
   } by {
     pair_is_listed(link, graph, items, distance)
   }
 
-  prove all.all_distinct(link => link.index)
   prove every at, edge in graph { order.can_rank(edge.weight) and covers(order, all, edge) } by {
     if edge.b < first_new {
       old_pairs_are_covered(links, kept, earlier, graph, edge, first_new, items, distance, order)
-      ranking.more_links_cover_more(order, kept, all, edge)
     } else {
       pairs.pairs_are_numbered(graph, items.size, at)
       prove can_measure(edge.a, edge.b, items, distance, order)
-      prove is_pair(edge, items, distance, order)
       ranking.more_links_cover_more(order, added, all, edge)
     }
   }

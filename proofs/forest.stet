@@ -108,7 +108,6 @@ proof fn pairs_make_one_tree<W: Owned>(forest: Forest<W>, graph: [Link<W>]) {
     prove has_pair(graph, 0, item)
     if graph.first_where(edge => edge.a == 0 and edge.b == item) is some(edge) {
       parts.more_links_connect_more(up_to(forest.order, forest.links, edge), forest.links)
-      prove connects(forest.links, 0, item)
     }
   }
 
@@ -142,7 +141,6 @@ proof fn links_and_edges_stand_for_all<W: Owned>(
 
   next_index_counts_edges(forest, earlier)
   added = candidates[kept..]
-  prove identical(candidates, forest.links + added) and identical(graph, earlier + added)
   regrowth.links_stand_for_their_graph(forest.order, forest.links, earlier, added)
 }
 

@@ -43,12 +43,8 @@ pub proof fn pairs_are_counted<W: Owned>(graph: [Link<W>], item_count: Int) {
   claim 2 * graph.size == item_count * (item_count - 1)
 
   if item_count >= 2 {
-    prove has_pair(graph, item_count - 2, item_count - 1)
-    prove graph[graph.size - 1].a == item_count - 2 and graph[graph.size - 1].b == item_count - 1
     pairs_are_numbered(graph, item_count, graph.size - 1)
     pairs_before_is(item_count, item_count - 2)
-  } else {
-    prove graph.first() is none
   }
 }
 

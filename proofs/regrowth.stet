@@ -11,8 +11,6 @@ import ./ties
 pub proof fn links_cover_themselves<W: Owned>(order: Order<W>, links: [Link<W>], edge: Link<W>) {
   require are_among([edge], links), order.can_rank(edge.weight)
   claim covers(order, links, edge)
-
-  parts.links_connect_their_ends(up_to(order, links, edge))
 }
 
 // Links that cover some others also cover whatever those do.
@@ -52,16 +50,6 @@ pub proof fn sorted_links_ascend<W: Owned>(order: Order<W>, sorted: [Link<W>], l
   require is_total(order), can_rank_all(order, links), links.all_distinct(link => link.index)
   require is_permutation(sorted, links), sorted.sorted((x, y) => order.precedes(x, y))
   claim can_rank_all(order, sorted) and is_ascending(order, sorted)
-
-  permutation_distinct(sorted, links, link => link.index)
-  prove every late in 0..sorted.size {
-    every early in 0..late {
-      order.precedes(sorted[early], sorted[late])
-        and not order.precedes(sorted[late], sorted[early])
-    }
-  } by {
-    ranking.links_are_ordered(order, sorted[early], sorted[late], sorted[late])
-  }
 }
 
 pub proof fn best_candidates_are_best<W: Owned>(
@@ -75,7 +63,6 @@ pub proof fn best_candidates_are_best<W: Owned>(
     are_best(order, links, candidates)
   claim are_best(order, links, graph)
 
-  prove can_rank_all(order, candidates) and can_rank_all(order, links)
   prove every edge in graph { covers(order, links, edge) } by {
     covering_passes_on(order, links, candidates, edge)
   }
@@ -93,9 +80,6 @@ pub proof fn links_stand_for_their_graph<W: Owned>(
   require every at, edge in added { edge.index == earlier.size + at }
   claim can_stand_for(order, links + added, earlier + added)
 
-  best_links_differ(order, links, earlier)
-  prove every link in links { link.index < earlier.size }
-  prove (links + added).all_distinct(link => link.index)
   prove every edge in earlier { covers(order, links + added, edge) } by {
     ranking.more_links_cover_more(order, links, links + added, edge)
   }
@@ -133,8 +117,6 @@ pub proof fn best_links_agree<W: Owned>(
     best_links_agree(order, ours, theirs, graph, at)
     next_link_is_matched(order, ours, theirs, graph, at)
     next_link_is_matched(order, theirs, ours, graph, at)
-    best_links_differ(order, ours, graph)
-    best_links_differ(order, theirs, graph)
     ranking.links_are_ordered(order, ours[at], theirs[at], theirs[at])
   }
 }
@@ -151,8 +133,6 @@ proof fn next_link_is_matched<W: Owned>(
   require are_best(order, theirs, graph)
   require 0 <= at < ours.size, at <= theirs.size, identical(ours[..at], theirs[..at])
   claim at < theirs.size and not order.precedes(ours[at], theirs[at])
-
-  prove covers(order, theirs, ours[at]) and not connects(theirs[..at], ours[at].a, ours[at].b)
 
   if at == theirs.size or order.precedes(ours[at], theirs[at]) {
     prove every later in at..theirs.size { order.precedes(ours[at], theirs[later]) } by {
