@@ -143,4 +143,4 @@ Here "the graph" is your edges, or for a distance function, an edge for each pai
 - That a distance function is called once for each pair, or each new pair, and that a path visits no item twice.
 - That a grown or restored forest gives the very same paths and groups, and not just ones that meet the rules above.
 - Which reason a bad record is given, and that a record comes back from JSON unchanged.
-- The costs. tests/memory.tests limits the bytes that making a forest, adding items or finding a path allocates, such as to 300 for each item of a distance function. test/costs.stet fails if making a forest takes two or three times as long as it does now, against a sort or a bare loop over the pairs. It also fails if groups, or a short or missing path for every item, take far longer than making the forest, or if growing or restoring takes three times as long as making a forest of the same links and edges, or items. test/photos.stet grows a forest of 50,100 hashes.
+- The costs. tests/memory.tests limits the bytes that making a forest, adding items or finding a path allocates, such as to 300 for each item of a distance function. test/costs.stet fails if making a forest takes two or three times as long as it does now, against a sort or a bare loop over the pairs. It also fails if groups, or a short or missing path for every item, take far longer than making the forest, or if growing or restoring takes three times as long as making a forest of the same links and edges, or items. slow/photos.stet, which the gate leaves out, grows a forest of 50,100 hashes (`stet build slow/photos.stet -o tmp/photos`, then run that).
