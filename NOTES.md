@@ -1,10 +1,13 @@
 # Notes
 
 ## Open questions about the spec
-- **Should restoring limit the number of items?** A record of 70 bytes can name billions of items
-  with no edges, which a real forest could have, and restoring it can run out of memory. The ticket
-  gives no limit, so only a count that no list can hold (over 2^48) is refused, and README.md says
-  to look at `item_count` first.
+- **What should happen when a link gets worse, and an edge that was dropped might now beat it?** The
+  ticket allows any new weight, but that clashes with rules 1 to 4 and 8. Correct link 1 of its
+  first forest from 6 to 9, and the dropped edge (0, 2, 7) is better: the total would be 16 where 14
+  is possible, and the groups at 7 would part items that this edge joins. A forest doesn't have its
+  dropped edges, and the ticket keeps its memory and records as they are. So the rules win, and such
+  a correction is refused (rule 14), even if the dropped edges happen to be harmless. To allow it,
+  either forests and records must keep those edges, or the rules must let a correction forget them.
 
 ## Rules that must always hold
 1. My forest connects everything that my edges connect, has no cycle, and no other such forest has
@@ -20,8 +23,8 @@
    gives me a wrong answer. If I bring my own order, it's up to me that it's total.
 7. An edge list costs me about as much as sorting it, and a distance function takes quadratic time
    and linear memory.
-8. However I grow, save and restore a forest, I get exactly the one that I'd get from everything at
-   once: the same links, indexes, order, paths and groups.
+8. However I grow, correct, save and restore a forest, I get exactly the one that I'd get from
+   everything at once: the same links, indexes, order, paths and groups.
 9. After a refusal or a failure, I still have the forest as it was.
 10. Adding items measures each pair that has a new item once, earlier item first, and no other pair.
     Restoring measures nothing.
@@ -31,6 +34,14 @@
     restoring about as much as making one of its links. Adding items takes time in proportion to the
     new pairs, plus about a sort of the links, and linear memory. It's never more than a few times
     slower than starting again.
+13. Once I correct a link's weight, the links, paths, groups, saved record and later growth all go
+    by the new weight, and never by the old one. The link keeps its ends and its index, no index is
+    used up, and the forest counts as made from edges.
+14. A correction is refused for an index that no link has, then for a weight that can't be ordered,
+    and then for a worse weight that a dropped edge might beat. A worse weight is accepted if no
+    edge or pair was ever dropped, or, in a forest that still counts as made from distances, if the
+    link still comes before every other link that shares an item with it.
+15. A correction measures nothing, and costs at most about as much as restoring the forest.
 
 ## Other rules
 - "About as much as sorting" means growing as a sort of shuffled edges does. The owner accepts the
@@ -40,3 +51,5 @@
   report. If a record has several faults, only one is named.
 - A record with edges but no items has an impossible count. One with more links than edges is
   refused for its indexes.
+- Restoring limits the number of items only to what a list can hold (2^48). The owner wants no
+  further limit.
