@@ -350,6 +350,44 @@ pub fn Forest.add_items<W: Owned + Copy, T, E>(
   self = assemble(items.size, sparse.regrow(items.size, candidates, @order), @order, :distances)
 }
 
+// Why correct_weight refused. Each case holds the index that it was given.
+pub type BadCorrection = unknown_link(Int) | unordered_weight(Size) | might_be_beaten(Size)
+
+BadCorrection is Shown {
+  fn text(self) -> Text {
+    match self {
+      :unknown_link(index) => "no link has the index {index}"
+      :unordered_weight(index) =>
+        "the new weight of link {index} can't be ordered, since it isn't at most itself"
+      :might_be_beaten(index) =>
+        "link {index} can't take that worse weight, since an edge that wasn't kept might beat it"
+    }
+  }
+}
+
+// Gives a new weight to the link that has this index among the edges or pairs. The forest becomes
+// what of_edges would give for all of them with that weight changed, and from then on it counts as
+// made from edges. A worse weight is refused if an edge that wasn't kept might beat it, since the
+// forest no longer has those. If this fails, the forest is unchanged.
+pub fn Forest.correct_weight<W: Owned + Copy>(edit self, index: Int, take weight: W)
+    fails BadCorrection {
+  position = @links.find_where(link => link.index == index) else fail :unknown_link(index)
+  if not @order.can_rank(weight) { fail :unordered_weight(index) }
+  corrected = Link { ..@links[position], weight }
+  if not @is_sure_to_keep(@links[position], corrected) { fail :might_be_beaten(index) }
+
+  var candidates = copy @links
+  candidates[position] = corrected
+  branches = sparse.regrow(@item_count, candidates, @order)
+  self = assemble(@item_count, branches, @order, :edges(@source.edge_count(@item_count)))
+}
+
+// Whether the forest can tell that no dropped edge would take a link's place once it's corrected.
+fn Forest.is_sure_to_keep(self, link: Link<W>, corrected: Link<W>) -> Bool {
+  if not @order.is_better(link.weight, corrected.weight) { return true }
+  @source.edge_count(@item_count) == @links.size
+}
+
 // Returns a plain record of the forest, which can be written as JSON if its weights can. It has the
 // goal, but not the order, the items or the distance function.
 pub fn Forest.save<W: Owned + Copy>(self) -> Record<W> {

@@ -1,6 +1,6 @@
 import spanning {
-  BadDistance, BadEdge, BadRecord, BadThreshold, CantAddItems, ImpossibleCount, TooManyEdges,
-  UnknownItem,
+  BadCorrection, BadDistance, BadEdge, BadRecord, BadThreshold, CantAddItems, ImpossibleCount,
+  TooManyEdges, UnknownItem,
 }
 
 expect "{BadEdge.unknown_end(1)}" == "edge 1 ends at an item that doesn't exist"
@@ -34,3 +34,11 @@ expect "{BadRecord.cycle(1)}" == "link 1 closes a cycle"
 
 expect "{BadRecord.unordered_weight(1)}"
   == "the weight of link 1 can't be ordered, since it isn't at most itself"
+
+expect "{BadCorrection.unknown_link(-1)}" == "no link has the index -1"
+
+expect "{BadCorrection.unordered_weight(1)}"
+  == "the new weight of link 1 can't be ordered, since it isn't at most itself"
+
+expect "{BadCorrection.might_be_beaten(1)}"
+  == "link 1 can't take that worse weight, since an edge that wasn't kept might beat it"

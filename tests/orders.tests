@@ -69,3 +69,15 @@ test "an order that isn't total still gives a spanning forest" (seed: u32, marks
   grown.add_edges(1, edges)
   expect grown.tree_count() == 2
 }
+
+test "a correction loses no link, even in an order that isn't total" (
+  seed: u32,
+  marks: u32,
+  goal: Goal,
+) {
+  var rng = random.new(seed)
+  edges = List.filled_by(30, at => Edge<Int>(rng.below(at + 1), at + 1, rng.below(5)))
+  var forest = spanning.of_edges_with(31, edges, is_marked(_, _, marks), goal)
+  forest.correct_weight(rng.below(30), rng.below(5))
+  expect forest.tree_count() == 1
+}
