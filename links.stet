@@ -11,6 +11,11 @@ pub data Link<W: Owned> { index: Size, a: Size, b: Size, weight: W }
 // Whether a link is between these two items, either way round.
 pub fn Link.joins(self, x: Int, y: Int) -> Bool { (@a == x and @b == y) or (@a == y and @b == x) }
 
+// Whether two links share an item.
+internal fn Link.meets(self, other: Link<W>) -> Bool {
+  @a == other.a or @a == other.b or @b == other.a or @b == other.b
+}
+
 // Whether a link is the edge that its index names.
 pub spec fn Link.is_from(self, edges: [Edge<W>]) -> Bool {
   @index < edges.size

@@ -385,7 +385,14 @@ pub fn Forest.correct_weight<W: Owned + Copy>(edit self, index: Int, take weight
 // Whether the forest can tell that no dropped edge would take a link's place once it's corrected.
 fn Forest.is_sure_to_keep(self, link: Link<W>, corrected: Link<W>) -> Bool {
   if not @order.is_better(link.weight, corrected.weight) { return true }
-  @source.edge_count(@item_count) == @links.size
+  match @source {
+    :edges(count) => count == @links.size
+
+    // Only one pair has the link's ends, so any pair that lost to it lost to a link beside it too.
+    :distances => @links.all(other => {
+      other.index == link.index or not other.meets(link) or @order.precedes(corrected, other)
+    })
+  }
 }
 
 // Returns a plain record of the forest, which can be written as JSON if its weights can. It has the

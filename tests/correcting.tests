@@ -1,7 +1,7 @@
 import json
 import random
 import spanning { Edge, Forest, Goal, Link, Record }
-import ./model { Graph, Sketch, answer_alike, badness, indexes }
+import ./model { Cloud, Graph, Sketch, answer_alike, badness, blocks_apart, indexes }
 
 fn sample(goal: Goal = :minimum) -> Forest<Int> {
   spanning.of_edges(4, [Edge(0, 1, 4), Edge(1, 2, 6), Edge(0, 2, 7), Edge(2, 3, 3)], goal)
@@ -162,5 +162,59 @@ test "any mix of correcting, growing and saving gives the whole forest, or has t
     expect forest.links == model.kruskal(graph, goal)
     expect forest.save() == whole.save() and answer_alike(forest, whole)
     if rng.below(3) == 0 { forest = spanning.restore(forest.save()) }
+  }
+}
+
+// The links are 1: (0, 2, 1) and 2: (1, 2, 7), so the dropped pair is known to be worse than 7.
+test "a link of distances can get worse while it comes before the links beside it" {
+  tree = spanning.of_distances([1, 9, 2], gap)
+  expect corrected(tree, 1, 5).groups_at(4).members == [[0], [1], [2]]
+  expect indexes(corrected(tree, 1, 7)) == [1, 2]
+  expect corrected(tree, 1, 8) fails :might_be_beaten(1)
+  expect corrected(spanning.of_distances([1, 9], gap), 0, 99).links[0].weight == 99
+
+  // Once it counts as made from edges, it no longer knows the ends of what it dropped.
+  expect corrected(corrected(tree, 1, 5), 1, 6) fails :might_be_beaten(1)
+}
+
+// Pairs with the same forest, in which each one that was dropped only just lost.
+fn with_close_pairs(graph: Graph, goal: Goal) -> Graph {
+  var edges = graph.edges.map(edge => {
+    worst = model.bottleneck(graph, edge.a, edge.b, goal) else panic("an edge connects its ends")
+    Edge(edge.a, edge.b, worst + badness(1, goal))
+  })
+
+  for kept in model.kruskal(graph, goal) { edges[kept.index] = graph.edges[kept.index] }
+  Graph { ..graph, edges }
+}
+
+fn ties_with_earlier_neighbor(links: [Link<Int>], link: Link<Int>, weight: Int) -> Bool {
+  links.any(other => {
+    other.weight == weight
+      and other.index < link.index
+      and Set.of([link.a, link.b, other.a, other.b]).size == 3
+  })
+}
+
+test "but for ties, a forest of distances refuses only what some pair could beat" (
+  cloud: Cloud,
+  goal: Goal,
+) {
+  graph = doubled(cloud.graph())
+  twin = with_close_pairs(graph, goal)
+  tree = spanning.of_distances(cloud.points, (p, q) => 2 * blocks_apart(p, q), goal)
+  expect model.kruskal(twin, goal) == tree.links
+  for link in tree.links {
+    for weight in link.weight - 4..=link.weight + 4 by 2 {
+      is_worse = badness(weight, goal) > badness(link.weight, goal)
+      if keeps(twin, goal, link.index, weight)
+          and not (is_worse and ties_with_earlier_neighbor(tree.links, link, weight)) {
+        var changed = copy graph
+        changed.edges[link.index].weight = weight
+        expect corrected(tree, link.index, weight).links == model.kruskal(changed, goal)
+      } else {
+        expect corrected(tree, link.index, weight) fails :might_be_beaten(_)
+      }
+    }
   }
 }
