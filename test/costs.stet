@@ -126,6 +126,22 @@ fn check_regrowing(shape: Str, limit: F64, item_count: Size, edges: [Edge<F64>])
   )
 }
 
+// The yardstick is restoring. Each correction moves the last link past all the others.
+fn check_correcting(shape: Str, limit: F64, item_count: Size, edges: [Edge<F64>]) {
+  var forest = spanning.of_edges(item_count, edges)
+  record = forest.save()
+  compare(
+    "correcting {shape}",
+    limit,
+    () => spanning.restore(record).links.size,
+    () => {
+      last = forest.links[forest.links.size - 1]
+      forest.correct_weight(last.index, forest.links[0].weight - 1.0)
+      forest.links[0].index
+    },
+  )
+}
+
 // The yardstick is starting again.
 fn check_adding_items(edit rng: random.Rng, limit: F64, old_count: Size, new_count: Size) {
   points = List.filled_by(old_count + new_count, _ => (rng.float(), rng.float()))
@@ -154,4 +170,6 @@ fn main() {
   check_regrowing("a line", 3.0, 500_001, List.filled_by(500_000, at => Edge(at, at + 1, 1.0)))
   for old_count in [0, 3000, 4000] { check_adding_items(edit rng, 3.0, old_count, 3000) }
   check_adding_items(edit rng, 0.1, 10_000, 1)
+  check_correcting("a grid", 2.0, 490_000, grid_edges(edit rng, 700))
+  check_correcting("a line", 2.0, 500_001, List.filled_by(500_000, at => Edge(at, at + 1, 1.0)))
 }
