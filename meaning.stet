@@ -82,6 +82,18 @@ pub spec fn are_numbered_from<W: Owned>(first: Int, links: [Link<W>], edges: [Ed
   }
 }
 
+// Whether these are the earlier links or edges, with a new weight on the one that has this index.
+pub spec fn corrects<W: Owned>(
+  links: [Link<W>],
+  earlier: [Link<W>],
+  index: Int,
+  weight: W,
+) -> Bool {
+  links.size == earlier.size and every at, link in earlier {
+    identical(links[at], if link.index == index { Link { ..link, weight } } else { link })
+  }
+}
+
 // Whether the caller kept their promise, that `is_at_most` acts as `<=` does on every weight that
 // isn't refused.
 pub spec fn is_total<W: Owned>(order: Order<W>) -> Bool {

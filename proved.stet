@@ -2,8 +2,8 @@
 // forest claims that its own is.
 import ./links { Edge, Goal, Link }
 import ./meaning {
-  are_among, connects, continues, has_no_cycle, lists_pairs, part_count, part_of, is_route,
-  is_spanning_forest, is_stable_sort, is_total, no_worse_than, numbered, spans, up_to,
+  are_among, connects, continues, corrects, has_no_cycle, lists_pairs, part_count, part_of,
+  is_route, is_spanning_forest, is_stable_sort, is_total, no_worse_than, numbered, spans, up_to,
   without_cycles,
 }
 import ./proofs/parts
@@ -219,8 +219,8 @@ pub proof fn each_part_has_one_tree<W: Owned>(forest: Forest<W>, graph: [Link<W>
   )
 }
 
-// Rule 8: only one forest is best for a graph. Growing and restoring each claim to give that one,
-// so however they're mixed, the links are those that everything at once would give.
+// Rule 8: only one forest is best for a graph. Growing, correcting and restoring each claim to give
+// that one, so however they're mixed, the links are those that everything at once would give.
 pub proof fn only_one_forest_is_best<W: Owned>(
   forest: Forest<W>,
   other: Forest<W>,
@@ -252,6 +252,27 @@ pub fn edges_can_come_later<W: Ordered + Owned + Copy>(
   grown.add_edges(item_count - old_item_count, edges[old_edge_count..])
   proof only_one_forest_is_best(grown, whole, numbered(edges))
   proof_only(grown.item_count == whole.item_count and identical(grown.links, whole.links))
+}
+
+// Rules 8 and 13: a correction that's accepted gives what the right weight would have at first.
+pub fn weights_can_come_later<W: Ordered + Owned + Copy>(
+  item_count: Size,
+  edges: [Edge<W>],
+  index: Size,
+  weight: W,
+  goal: Goal,
+) -> ProofOnly<Bool> {
+  require index < edges.size
+  claim if succeeds { result }
+
+  var right = copy edges
+  right[index].weight = weight
+  whole = spanning.of_edges(item_count, right, goal)
+  var corrected = spanning.of_edges(item_count, edges, goal)
+  prove corrects(numbered(right), numbered(edges), index, weight)
+  corrected.correct_weight(index, weight)
+  proof only_one_forest_is_best(corrected, whole, numbered(right))
+  proof_only(identical(corrected.links, whole.links))
 }
 
 // Rules 8 and 11: a forest's own record is never refused, and gives it back.
@@ -368,7 +389,7 @@ pub proof fn rules_hold_for_ints_and_floats(ints: Forest<Int>, floats: Forest<F6
   use_each_rule(floats, [], [], item, 0.0)
 }
 
-// The same goes for the calls that add edges, save and restore.
+// The same goes for the calls that add edges, correct, save and restore.
 pub fn calls_hold_for_ints_and_floats(
   item_count: Size,
   ints: [Edge<Int>],
@@ -377,6 +398,8 @@ pub fn calls_hold_for_ints_and_floats(
 ) {
   _ = edges_can_come_later(item_count, ints, 0, 0, goal)
   _ = edges_can_come_later(item_count, floats, 0, 0, goal)
+  _ = weights_can_come_later(item_count, ints, 0, 0, goal)
+  _ = weights_can_come_later(item_count, floats, 0, 0.0, goal)
   _ = saving_loses_nothing(item_count, ints, goal)
   _ = saving_loses_nothing(item_count, floats, goal)
 }

@@ -5,18 +5,19 @@
 
 pub module
 
-part proofs/forest
+part proofs/corrections, proofs/forest
 
 import ./dense
 import ./groups
 import ./links { Order }
 import ./meaning {
   are_among, are_best, are_numbered_from, can_measure_all, can_measure_from, can_rank_all,
-  can_stand_for, connects, continues, covers, has_no_cycle, has_pair, has_pairs_in_order, is_total,
-  is_unordered, lists_pairs, no_worse_than, numbered, part_of, up_to,
+  can_stand_for, connects, continues, corrects, covers, has_no_cycle, has_pair, has_pairs_in_order,
+  is_total, is_unordered, lists_pairs, no_worse_than, numbered, part_of, spans, up_to,
 }
 import ./proofs/pairs
 import ./proofs/parts
+import ./proofs/ranking
 import ./proofs/regrowth
 import ./records { are_saved_as, is_well_formed }
 import ./sparse
@@ -371,6 +372,41 @@ BadCorrection is Shown {
 // forest no longer has those. If this fails, the forest is unchanged.
 pub fn Forest.correct_weight<W: Owned + Copy>(edit self, index: Int, take weight: W)
     fails BadCorrection {
+  spec before = old self
+  spec given = old weight
+  spec found = before.links.first_where(link => link.index == index)
+
+  claim if found is none { fails :unknown_link(named) and named == index }
+  claim if found is some(link) {
+    if not before.ordering().is_at_most(given, given) {
+      fails :unordered_weight(named) and named == index
+    } else if before.ordering().is_better(link.weight, given)
+        and before.might_have_a_rival(Link { ..link, weight: given }) {
+      fails :might_be_beaten(named) and named == index
+    } else {
+      succeeds
+    }
+  }
+
+  claim if fails { identical(self, before) }
+  claim if succeeds {
+    @item_count == before.item_count
+      and @next_index() == before.next_index()
+      and identical(@ordering(), before.ordering())
+      and not @is_from_distances()
+  }
+
+  // No dropped edge could improve on the corrected forest, and every link is still in it.
+  claim if succeeds {
+    every earlier: [Link<W>] {
+      every graph: [Link<W>] {
+        if before.is_best_for(earlier) and corrects(graph, earlier, index, given) {
+          @is_best_for(graph) and @has_indexes_of(before.links)
+        }
+      }
+    }
+  }
+
   position = @links.find_where(link => link.index == index) else fail :unknown_link(index)
   if not @order.can_rank(weight) { fail :unordered_weight(index) }
   corrected = Link { ..@links[position], weight }
@@ -378,8 +414,22 @@ pub fn Forest.correct_weight<W: Owned + Copy>(edit self, index: Int, take weight
 
   var candidates = copy @links
   candidates[position] = corrected
+  spec all = candidates
   branches = sparse.regrow(@item_count, candidates, @order)
   self = assemble(@item_count, branches, @order, :edges(@source.edge_count(@item_count)))
+  prove every earlier: [Link<W>] {
+    every graph: [Link<W>] {
+      if before.is_best_for(earlier) and corrects(graph, earlier, index, given) {
+        @is_best_for(graph) and @has_indexes_of(before.links)
+      }
+    }
+  } by {
+    if before.is_best_for(earlier) and corrects(graph, earlier, index, given) {
+      corrected_links_stand_for_all(before, earlier, position, all[position], all, graph)
+      prove @is_best_for(graph)
+      no_link_is_lost(before, self, all, graph)
+    }
+  }
 }
 
 // Whether the forest can tell that no dropped edge would take a link's place once it's corrected.
@@ -658,6 +708,22 @@ pub spec fn Forest.next_index(self) -> Int {
   match @source {
     :edges(count) => count
     :distances => @item_count * (@item_count - 1) / 2
+  }
+}
+
+// Whether an edge was dropped, and isn't known to lose to this link, which has been made worse.
+pub spec fn Forest.might_have_a_rival(self, link: Link<W>) -> Bool {
+  if not @is_from_distances() { return @next_index() != @links.size }
+  any other in @links {
+    other.index != link.index
+      and (other.a == link.a or other.a == link.b or other.b == link.a or other.b == link.b)
+      and not @order.precedes(link, other)
+  }
+}
+
+pub spec fn Forest.has_indexes_of(self, others: [Link<W>]) -> Bool {
+  every other in others {
+    any link in @links { link.index == other.index }
   }
 }
 

@@ -40,6 +40,7 @@ pub fn regrow<W: Owned + Copy>(
   order: Order<W>,
 ) -> List<Branch<W>> {
   spec given = old candidates
+  claim are_among(result.map(branch => branch.link), given)
   claim every graph: [Link<W>] {
     if is_total(order) and can_stand_for(order, given, graph) {
       are_best(order, result.map(branch => branch.link), graph)

@@ -35,6 +35,29 @@ pub proof fn more_links_connect_more<W: Owned>(fewer: [Link<W>], more: [Link<W>]
   spanning_keeps_parts(more, fewer)
 }
 
+// A link that meets no other is needed only to connect its own two ends.
+pub proof fn lone_links_connect_only_their_ends<W: Owned>(
+  links: [Link<W>],
+  rest: [Link<W>],
+  lone: Link<W>,
+  x: Size,
+  y: Size,
+) {
+  require every link in links {
+    identical(link, lone) or (not link.meets(lone) and connects(rest, link.a, link.b))
+  }
+
+  require connects(links, x, y), not lone.joins(x, y)
+  claim connects(rest, x, y)
+
+  labels_spread(links, item => part_away_from(lone, rest, item), x)
+  labels_spread(links, item => part_away_from(lone, rest, item), y)
+}
+
+spec fn part_away_from<W: Owned>(lone: Link<W>, links: [Link<W>], item: Int) -> Int {
+  if item == lone.a or item == lone.b { -1 } else { part_of(links, item) }
+}
+
 pub proof fn routes_connect<W: Owned>(route: [Link<W>], links: [Link<W>], start: Int, end: Int) {
   require is_route(route, start, end), spans(links, route)
   claim connects(links, start, end)
