@@ -20,16 +20,11 @@ proof fn corrected_links_stand_for_all<W: Owned>(
 
   next_index_counts_edges(forest, earlier)
   regrowth.best_links_differ(forest.order, forest.links, earlier)
-  prove every link in candidates {
-    link.index < graph.size and identical(graph[link.index], link)
-  }
 
   prove every at, edge in graph { covers(forest.order, candidates, edge) } by {
     if at == corrected.index {
-      prove identical(edge, candidates[position])
       regrowth.links_cover_themselves(forest.order, candidates, edge)
     } else {
-      prove identical(edge, earlier[at])
       other_edges_stay_covered(forest, earlier, position, corrected, candidates, at)
     }
   }
@@ -74,8 +69,6 @@ proof fn other_edges_stay_covered<W: Owned>(
   parts.links_connect_their_ends(has)
   prove every other, kept in forest.links {
     if other != position and not order.precedes(edge, kept) { connects(has, kept.a, kept.b) }
-  } by {
-    prove identical(candidates[other], kept)
   }
 
   if order.precedes(edge, link) or not order.precedes(edge, corrected) {
@@ -84,16 +77,15 @@ proof fn other_edges_stay_covered<W: Owned>(
     parts.spanning_keeps_parts(has, had)
   } else {
     ranking.links_are_ordered(order, edge, link, corrected)
-    prove order.is_better(link.weight, corrected.weight)
     if forest.is_from_distances() {
       // The links beside it are behind this edge too, so it was of no use to the edge.
       prove every kept in forest.links {
         if not order.precedes(edge, kept) { identical(kept, link) or not kept.meets(link) }
       } by {
         ranking.links_are_ordered(order, edge, kept, corrected)
-        ranking.links_are_ordered(order, corrected, kept, edge)
       }
 
+      // No two pairs have the same ends, which is why this holds only for distances.
       prove not link.joins(edge.a, edge.b) by {
         pairs.pairs_keep_their_order(earlier, forest.item_count, at, link.index)
         pairs.pairs_keep_their_order(earlier, forest.item_count, link.index, at)
@@ -103,7 +95,6 @@ proof fn other_edges_stay_covered<W: Owned>(
     } else {
       // Nothing was dropped, so this edge is a link itself.
       every_edge_is_kept(forest.links, at)
-      prove are_among([edge], forest.links)
     }
   }
 }
@@ -143,7 +134,6 @@ proof fn no_link_is_lost<W: Owned>(
     parts.more_links_connect_more(up_to(after.order, after.links, edge), after.links)
   }
 
-  prove spans(after.links, before.links)
   prove every at, link in before.links {
     any kept in after.links { kept.index == link.index }
   } by {
