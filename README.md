@@ -1,5 +1,5 @@
 # spanning
-Minimum and maximum spanning forests by Prim's algorithm, from a list of edges or from a distance function. A forest then gives bottleneck paths and single-linkage groups. It can take more edges or items later, and be saved from one run to the next.
+Minimum and maximum spanning forests by Prim's algorithm, from a list of edges or from a distance function. A forest then gives bottleneck paths and single-linkage groups. It can take more edges or items later, have a link's weight corrected, and be saved from one run to the next.
 
 Add it with `stet add DIR local/spanning`, where DIR is this folder.
 
@@ -94,16 +94,44 @@ fn main() {
 
 A small record can name billions of items with no edges, and restoring it takes memory for each. So if you don't trust a record, look at its `item_count` first. And if your order isn't total, a forest's own record may be refused as `out_of_order`.
 
+## Correcting a weight
+`correct_weight(index, weight)` gives a link a new weight. `index` is the link's own, among the edges or pairs, and not its place in `links`. The link keeps its ends and its index, and you get exactly the forest that the new weight would have given from the start. Nothing is measured, and from then on the forest counts as made from edges, even if the weight is the same.
+
+```stet
+import local/spanning { Edge }
+
+fn main() {
+  var plan = spanning.of_edges(4, [Edge(0, 1, 4), Edge(1, 2, 6), Edge(0, 2, 7), Edge(2, 3, 3)])
+  plan.correct_weight(1, 2)
+  Console.print("{plan.links.map(link => link.index)}")  // [1, 3, 0]
+
+  // This is refused. At 9, the link would lose to (0, 2, 7), which the forest no longer has.
+  plan.correct_weight(1, 9) catch e { Console.print("{e}") }
+}
+```
+
+It fails with `BadCorrection`, and then leaves the forest as it was. Each case holds the index, and they're checked in this order:
+- `unknown_link`: no link has that index, even if an edge that wasn't kept does.
+- `unordered_weight`: the weight can't be ordered.
+- `might_be_beaten`: the weight is worse, and an edge that wasn't kept might now beat the link.
+
+**A worse weight is often refused.** Worse means higher, or lower in a maximum forest. A forest doesn't have the edges that it dropped, so it accepts one only in two cases:
+- It has never dropped an edge or a pair.
+- It still counts as made from distances, and the link still comes before every other link that shares an item with it.
+
+Otherwise it refuses, even if the dropped edges happen to be harmless, or you're undoing a correction. Then change the weight in your own edges, and make the forest again. Or, to stay with the links that you have whatever they cost, make a forest of just those. That numbers them afresh, and takes worse weights too.
+
 ## Cost
 - **An edge list** takes one sort of the edges, and then close to linear time in the items and edges. With random weights, that's in all about 1.5 times as long as the sort with 1,000 edges for each item, 2 times with 10 for each, and 4 times on a grid of 1,000 by 1,000. With 2 million items and one random edge for each, it's 8 to 10 times (about 2 s), mostly in cache misses. Weights that are tied or already in order speed up only the sort, so the whole can then take 20 to 70 times as long as that. bench/main.stet times some others.
 - **Every item** costs time and memory, even one with no edges. So number your items from 0, and don't use large ids as their numbers.
 - **A distance function** takes quadratic time and linear memory. 30,000 points in a plane take 1 to 2 s, and 120,000 numbers about 35 s and 16 MB.
 - **Adding edges** costs about as much as making a forest of the old links and the new edges, and **restoring** as much as making one of its links. Each call goes through the whole forest, so add many at a time.
 - **Adding items** takes time in proportion to the new pairs, then about as long as an edge list with two or three edges for each item, and linear memory. Adding 100 hashes to 50,000 takes 0.1 s, where those took 5 s. At worst, it takes about 1.2 times as long as starting again with 1,000 items or more, and up to 4 times with a handful.
+- **Correcting a weight** costs about as much as restoring the forest, for each call.
 - **Groups** take linear time. **A path** takes time in proportion to its length, or constant time if there's none.
 
 ## What's proved
-Here "the graph" is your edges, or for a distance function, an edge for each pair in the order above, with that pair's distance as its weight. For a forest that has grown, it's everything that you've given it so far. proved.stet states these rules, and meaning.stet defines their words.
+Here "the graph" is your edges, or for a distance function, an edge for each pair in the order above, with that pair's distance as its weight. For a forest that has grown, it's everything that you've given it so far, and a corrected edge has its new weight. proved.stet states these rules, and meaning.stet defines their words.
 
 **The forest**
 - Its links are edges of the graph, with the right ends, weights and indexes. They connect everything that the graph does and have no cycle, and `tree_count()` is the graph's number of parts.
@@ -124,6 +152,11 @@ Here "the graph" is your edges, or for a distance function, an edge for each pai
 - Growing keeps the goal and the order, and a call that fails leaves the forest as it was.
 - A forest's own record is never refused. A record that's accepted has none of the faults that `BadRecord` names, and gives a forest with just its count, goal, source and links.
 
+**Correcting**
+- After a correction, all of the above holds for the graph with the new weight, and so through any later growing, correcting, saving and restoring. Every link is still there, with its ends and index.
+- It keeps the items, the goal and the order, uses up no index, and leaves a forest that counts as made from edges. A refusal leaves the forest as it was.
+- It's refused exactly as "Correcting a weight" says, with that reason and the index.
+
 **Refusals**
 - An edge list is refused exactly when an edge has an unknown end or a weight that isn't at most itself, and the failure names the first such edge. A distance function is refused exactly when, for some pair, it fails or gives such a weight, and `BadDistance` names such a pair (unless your function passed it on from another forest).
 - `add_edges` is refused in the same way, or when the indexes run out, and names the first bad edge by the index that it would have had. `add_items` is refused exactly when the forest was made from edges or the list is too short, each with its own reason, or when a pair with a new item fails as above.
@@ -141,6 +174,7 @@ Here "the graph" is your edges, or for a distance function, an edge for each pai
 - Other types of weight, such as Text and tuples, and the failures' messages.
 - That an order that isn't total still gives a spanning forest.
 - That a distance function is called once for each pair, or each new pair, and that a path visits no item twice.
-- That a grown or restored forest gives the very same paths and groups, and not just ones that meet the rules above.
+- That a grown, corrected or restored forest gives the very same paths and groups, and not just ones that meet the rules above.
+- That a worse weight is refused only if some graph with the same record would lose the link, given room for a weight between the old and the new. The exception is a forest of distances, which refuses every worse weight that ties with an earlier link beside it.
 - Which reason a bad record is given, and that a record comes back from JSON unchanged.
-- The costs. tests/memory.tests limits the bytes that making a forest, adding items or finding a path allocates, such as to 300 for each item of a distance function. test/costs.stet fails if making a forest takes two or three times as long as it does now, against a sort or a bare loop over the pairs. It also fails if groups, or a short or missing path for every item, take far longer than making the forest, or if growing or restoring takes three times as long as making a forest of the same links and edges, or items. slow/photos.stet, which the gate leaves out, grows a forest of 50,100 hashes (`stet build slow/photos.stet -o tmp/photos`, then run that).
+- The costs. tests/memory.tests limits the bytes that making a forest, adding items or finding a path allocates, such as to 300 for each item of a distance function. test/costs.stet fails if making a forest takes two or three times as long as it does now, against a sort or a bare loop over the pairs. It also fails if groups, or a short or missing path for every item, take far longer than making the forest, or if growing or restoring takes three times as long as making a forest of the same links and edges, or items, or correcting twice as long as restoring. slow/photos.stet, which the gate leaves out, grows a forest of 50,100 hashes (`stet build slow/photos.stet -o tmp/photos`, then run that).
