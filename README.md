@@ -131,10 +131,10 @@ Otherwise it refuses, even if the dropped edges happen to be harmless, or you're
 - **Groups** take linear time. **A path** takes time in proportion to its length, or constant time if there's none.
 
 ## What's proved
-Here "the graph" is your edges, or for a distance function, an edge for each pair in the order above, with that pair's distance as its weight. For a forest that has grown, it's everything that you've given it so far, and a corrected edge has its new weight. proved.stet states these rules, and meaning.stet defines their words.
+Here "the graph" is all the edges that you've given so far, with any corrected weights. A distance function counts as one edge for each pair of items, in the order given under "Ties". proved.stet and spanning.stet state these rules, and meaning.stet defines their words. The limits under "Where the proofs stop" apply to them all.
 
 **The forest**
-- Its links are edges of the graph, with the right ends, weights and indexes. They connect everything that the graph does and have no cycle, and `tree_count()` is the graph's number of parts.
+- Its links are edges of the graph, with the right ends, weights and indexes. They connect everything that the graph does, and `tree_count()` is the graph's number of parts. That they have no cycle is checked on every call that makes or changes a forest.
 - They're exactly the edges, in the same order, that stably sorting the graph and keeping each one that closes no cycle would give.
 - With Int weights in their own order, no other spanning forest has a better total. In any order, none has more links that are at least as good as a given weight.
 
@@ -145,33 +145,39 @@ Here "the graph" is your edges, or for a distance function, an edge for each pai
 **Groups**
 - Each item is in exactly one, none is empty, `members` and `group_of` agree, and both are in the order given above.
 - In `groups_at`, two items share a group exactly when the graph's edges that are no worse than the threshold connect them.
-- `split_into` gives exactly that many groups, which are what the forest connects without its last links.
+- `split_into` gives exactly that many groups, by cutting the forest's worst links.
 
 **Growing, saving and restoring**
-- After any rounds of these, all of the above still holds, and the links, with their indexes and order, are those that everything at once would give. For `add_items`, that assumes the same old items and distance function, and for restoring, the same order.
+- However you mix these, all of the above still holds, and the links, with their indexes and order, are those that everything at once would give. For `add_items`, that assumes the same old items and distance function, and for restoring, the same order.
 - Growing keeps the goal and the order, and a call that fails leaves the forest as it was.
-- A forest's own record is never refused. A record that's accepted has none of the faults that `BadRecord` names, and gives a forest with just its count, goal, source and links.
+- A forest's own record is never refused. A record that's accepted has none of the faults that `BadRecord` names, and the forest has exactly the record's item count, goal, source and links.
 
 **Correcting**
-- After a correction, all of the above holds for the graph with the new weight, and so through any later growing, correcting, saving and restoring. Every link is still there, with its ends and index.
+- After a correction, all of the above holds for the graph with the new weight. It still holds if you then grow, correct, save or restore the forest. Every link is still there, with its ends and index.
 - It keeps the items, the goal and the order, uses up no index, and leaves a forest that counts as made from edges. A refusal leaves the forest as it was.
 - It's refused exactly as "Correcting a weight" says, with that reason and the index.
 
 **Refusals**
-- An edge list is refused exactly when an edge has an unknown end or a weight that isn't at most itself, and the failure names the first such edge. A distance function is refused exactly when, for some pair, it fails or gives such a weight, and `BadDistance` names such a pair (unless your function passed it on from another forest).
-- `add_edges` is refused in the same way, or when the indexes run out, and names the first bad edge by the index that it would have had. `add_items` is refused exactly when the forest was made from edges or the list is too short, each with its own reason, or when a pair with a new item fails as above.
+- An edge list is refused exactly when an edge has an unknown end or a weight that isn't at most itself, and the failure names the first such edge.
+- A distance function is refused exactly when, for some pair, it fails or gives such a weight, and `BadDistance` names such a pair (unless your function passed it on from another forest).
+- `add_edges` is refused as an edge list is, or when the indexes run out, and names the first bad edge by the index that it would have had.
+- `add_items` is refused exactly when the forest was made from edges or the list is too short, each with its own reason, or when a pair with a new item fails as above.
 - A path is refused exactly when an item doesn't exist, and the failure names it. A threshold is refused exactly when it isn't at most itself. A count is refused exactly when it's below the number of trees or above the number of items, and the failure has that range.
 
 **Where the proofs stop**
 - An order of your own has to be total, and a distance function has to have no effects. Nothing checks either.
-- A generic function is proved for the types that this package gives it. Those are Int and F64 weights, except that the best total is only for Int. That a distance function gives the best tree, at once or by `add_items`, is proved for any table of Int distances, and for the functions without effects in the demo, the benchmark and the scripts.
-- They're about calls that return, and don't rule out a panic. They assume the claims of Stet's standard library, such as that its sort is stable.
+- The proofs cover Int and F64 weights, but the best total is proved only for Int.
+- The rules for a distance function, including `add_items` and the refusals, are proved for any table of Int distances. For floats, they're proved only for the few distance functions that this project's own programs use.
+- The rules for restoring are proved for `restore_with`. For plain `restore`, it's proved only that a forest straight from `of_edges` comes back.
+- Which edge or pair a refusal names is proved for `of_edges_with` and `of_distances_with`, but not for plain `of_edges` and `of_distances`.
+- The proofs are about calls that return, and don't rule out a panic. They assume the claims of Stet's standard library, such as that its sort is stable.
 
-**Checked at run time:** that a new forest's trees have no cycle, which the proofs then rely on, and some indexes and sums. One that failed would panic, and not give a wrong answer.
+**Checked at run time:** that a forest has no cycle, which the proofs then rely on, and that some indexes and sums are in range. A check that failed would panic, and not give a wrong answer.
 
 **Only tested**
 - That valid input doesn't panic. The tests compare forests, paths and groups with a plain model, on generated graphs, and compare the links on thousands of small graphs and with another library's at 300,000 items.
-- Other types of weight, such as Text and tuples, and the failures' messages.
+- Other types of weight, such as Text and tuples, other float distances, and the failures' messages.
+- The rest of what plain `restore`, `of_edges` and `of_distances` do. Each is one line, which passes `<=` to its `_with` call.
 - That an order that isn't total still gives a spanning forest.
 - That a distance function is called once for each pair, or each new pair, and that a path visits no item twice.
 - That a grown, corrected or restored forest gives the very same paths and groups, and not just ones that meet the rules above.
