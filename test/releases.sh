@@ -1,6 +1,7 @@
 #!/bin/sh
 # Releases programs as a user would, each in a project of its own that adds this package. None has
-# claims of its own.
+# claims of its own, so its release should have nothing to prove. A proof that the package left to
+# it would go through the user's order, and some orders would stop it.
 set -eu
 
 package=$PWD
@@ -14,6 +15,7 @@ release() {
   cat > src/main.stet
   stet add "$package" local/spanning > /dev/null
   stet release > release.log 2>&1 || { cat release.log; echo "$1 wasn't released"; exit 1; }
+  if grep '^Proved ' release.log; then echo "$1 had to prove the package's claims"; exit 1; fi
   printed=$(out/main)
   [ "$printed" = "$2" ] || { echo "$1 printed $printed, and not $2"; exit 1; }
 }
@@ -63,5 +65,29 @@ fn costs_no_more(a: Quote, b: Quote) -> Bool { a.costs.values().sum() <= b.costs
 fn main() {
   edges = [Edge(0, 1, quote(1, 9)), Edge(0, 1, quote(2, 3))]
   Console.print("{spanning.of_edges_with(2, edges, costs_no_more).links.map(link => link.index)}")
+}
+END
+
+# A release only looks at the code that a program reaches, so this one makes every call.
+release every_call "[2, 1] true [[0], [1, 2]] 3 1 1" <<'END'
+import local/spanning { Edge }
+
+fn is_no_larger(a: Int, b: Int) -> Bool { a.abs() <= b.abs() }
+
+fn main() {
+  plain = spanning.restore(spanning.of_edges(2, [Edge(0, 1, 4)]).save())
+  own = spanning.of_edges_with(2, [Edge(0, 1, 4), Edge(0, 1, -3)], is_no_larger)
+  var forest = spanning.restore_with(own.save(), is_no_larger)
+  forest.add_edges(1, [Edge(1, 2, 5)])
+  forest.correct_weight(2, 1)
+  has_path = forest.bottleneck_path(0, 2) is not none
+
+  var tree = spanning.of_distances_with([1, 9], (a, b) => a - b, is_no_larger)
+  tree.add_items([1, 9, 2], (a, b) => a - b)
+  line = spanning.of_distances([1, 9], (a, b) => b - a)
+  Console.print(
+    "{forest.links.map(link => link.index)} {has_path} {forest.groups_at(2).members} "
+      + "{tree.split_into(3).members.size} {line.tree_count()} {plain.tree_count()}",
+  )
 }
 END
