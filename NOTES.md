@@ -42,6 +42,7 @@
     edge or pair was ever dropped, or, in a forest that still counts as made from distances, if the
     link still comes before every other link that shares an item with it.
 15. A correction measures nothing, and costs at most about as much as restoring the forest.
+16. If my program has no claims or `must` lines of its own, I can release it with any total order.
 
 ## Other rules
 - "About as much as sorting" means growing as a sort of shuffled edges does. The owner accepts the

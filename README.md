@@ -46,6 +46,8 @@ A weight that isn't at most itself is refused, which catches a `<` written for `
 - A tolerance, as in `a <= b + 0.1`. Round the weights instead.
 - Calling two floats tied when neither is `<` the other, which lets a NaN tie with everything. Compare tuples instead, as in `(a.km, a.hops) <= (b.km, b.hops)`.
 
+**Releasing.** A program with no claims or `must` lines of its own can be released with any total order. A claim of yours on a function that calls this package is proved through your order too, and Stet may say that it "doesn't get past" one that totals a list or a Map, or calls `unicode.lower`. Then write `tested claim` instead.
+
 ## Using a forest
 | Call | What it gives | It fails with |
 |-|-|-|
@@ -179,6 +181,7 @@ Here "the graph" is all the edges that you've given so far, with any corrected w
 - Other types of weight, such as Text and tuples, other float distances, and the failures' messages.
 - The rest of what plain `restore`, `of_edges` and `of_distances` do. Each is one line, which passes `<=` to its `_with` call.
 - That an order that isn't total still gives a spanning forest.
+- That a program with no claims of its own can be released. test/releases.sh releases four, and fails if any has something to prove.
 - That a distance function is called once for each pair, or each new pair, and that a path visits no item twice.
 - That a grown, corrected or restored forest gives the very same paths and groups, and not just ones that meet the rules above.
 - That a worse weight is refused only if some graph with the same record would lose the link, given room for a weight between the old and the new. The exception is a forest of distances, which refuses every worse weight that ties with an earlier link beside it.

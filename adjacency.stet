@@ -18,8 +18,6 @@ pub spec fn touching<W: Owned>(ranked: [Link<W>], item: Int) -> [Int] {
 }
 
 pub fn Adjacency.new<W: Owned>(item_count: Size, ranked: [Link<W>]) -> Adjacency {
-  // This is tested, since with a `proved require`, each user's release would have to prove the
-  // sort.
   require every link in ranked { link.a < item_count and link.b < item_count }
   claim every item in 0..item_count { result.holds(item, touching(ranked, item)) }
 

@@ -31,7 +31,6 @@ pub spec fn Groups.are_parts_of<W: Owned>(self, links: [Link<W>]) -> Bool {
 
 // Puts together the items that have the same leader, which is an item that leads itself.
 pub fn by_leader(leaders: [Size]) -> Groups {
-  proved require every leader in leaders { leader < leaders.size and leaders[leader] == leader }
   claim result.divides(leaders.size)
   claim every a in 0..leaders.size {
     every b in 0..leaders.size {
@@ -39,7 +38,9 @@ pub fn by_leader(leaders: [Size]) -> Groups {
     }
   }
 
-  claim result.members.size == range_list(0, leaders.size).count(item => leaders[item] == item)
+  claim if every leader in leaders { leader < leaders.size and leaders[leader] == leader } {
+    result.members.size == range_list(0, leaders.size).count(item => leaders[item] == item)
+  }
 
   var members = List<List<Size>>(), group_of = List<Size>()
   var group_led_by = List<Size?>.filled(leaders.size, none)

@@ -2,6 +2,9 @@
 //
 // Items are numbered from 0. Ties go to the earlier edge, so a forest is exactly what stably
 // sorting the edges and keeping each one that closes no cycle would give.
+//
+// The package's code has no `proved require`. Each user's release would have to prove it again,
+// through their own order, and some orders stop that proof. test/releases.sh checks this.
 
 pub module
 
@@ -645,7 +648,7 @@ pub fn Forest.split_into(self, count: Int) -> Groups fails ImpossibleCount {
 
 // The groups that the first `kept` links make.
 fn Forest.groups_joined_by(self, kept: Size) -> Groups {
-  proved require kept <= @links.size
+  require kept <= @links.size
   claim result.divides(@item_count) and result.members.size == @item_count - kept
   claim result.are_parts_of(@links[..kept]) by { leaders_are_parts(self, kept) }
   claim every position, link in @links {

@@ -22,7 +22,6 @@ pub fn grow<W: Owned + Copy>(
   edges: [Edge<W>],
   order: Order<W>,
 ) -> List<Branch<W>> {
-  proved require every edge in edges { 0 <= edge.a < item_count and 0 <= edge.b < item_count }
   claim every branch in result { branch.link.is_from(edges) }
   claim if can_sort(order, edges) {
     are_best(order, result.map(branch => branch.link), numbered(edges))
@@ -98,10 +97,6 @@ pub fn grow_ranked<W: Owned + Copy>(
 
 // Returns the edges, best first, and earliest first among equals.
 fn rank_edges<W: Owned + Copy>(edges: [Edge<W>], order: Order<W>) -> List<Link<W>> {
-  proved require every edge in edges {
-    0 <= edge.a <= Size.largest() and 0 <= edge.b <= Size.largest()
-  }
-
   claim are_among(result, numbered(edges)) and are_among(numbered(edges), result)
   claim if can_sort(order, edges) { is_ascending(order, result) }
 

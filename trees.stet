@@ -83,7 +83,7 @@ spec fn Trees.leads(self, item: Int, kept: Int) -> Bool {
 
 // Returns each item's leader.
 pub fn Trees.leaders(self, kept: Size) -> List<Size> {
-  proved require kept <= @stems.size
+  require kept <= @stems.size
   claim result.size == @positions.size
   claim every item, leader in result { leader == @leader(item, kept) }
   claim every leader in result { leader < result.size and result[leader] == leader }
@@ -170,7 +170,7 @@ proof fn root_is_stored(trees: Trees, item: Int) {
 
 // Returns the only path between two items, or none if they're in different trees.
 pub fn Trees.walk(self, start: Size, end: Size) -> Walk? {
-  proved require start < @positions.size and end < @positions.size
+  require start < @positions.size and end < @positions.size
   claim (result is not none) == (@root(start) == @root(end))
   claim if result is some(walk) {
     @has_walk(walk, start, end) and @needs(walk.positions, start, end)
