@@ -11,7 +11,7 @@ import ./proofs/ranking
 import ./proofs/regrowth
 import ./proofs/ties
 import ./proofs/totals { cost, count_within }
-import ./spanning { BadRecord, Forest }
+import ./spanning { BadRecord, Forest, Record }
 
 // Rule 1: the links are edges of the graph, connect everything that it does, and have no cycle.
 pub proof fn forest_spans_the_graph<W: Owned>(forest: Forest<W>, graph: [Link<W>]) {
@@ -292,6 +292,41 @@ pub fn saving_loses_nothing<W: Ordered + Owned + Copy>(
       and identical(restored.links, forest.links)
   )
 }
+
+// Rule 17: however a forest got an order of my own, and however it then changed, its record never
+// comes back without one.
+pub fn own_order_is_never_lost(
+  edges: [Edge<Int>],
+  rows: [List<Int?>],
+  record: Record<Int>,
+  take is_at_most: fn(Int, Int) -> Bool,
+  goal: Goal,
+  start: Start,
+  changes: [Change],
+) -> ProofOnly<Bool> {
+  claim if succeeds { result }
+
+  var forest = match start {
+    :edges(item_count) => spanning.of_edges_with(item_count, edges, is_at_most, goal)
+    :distances(item_count) => of_any_distances(item_count, rows, is_at_most, goal)
+    :record => spanning.restore_with(record, is_at_most)
+  }
+
+  for change in changes {
+    match change {
+      :add_edges(count, more) => forest.add_edges(count, more)
+      :add_items(items) => forest.add_items(items, (a, b) => look_up(rows, a, b))
+      :correct(index, weight) => forest.correct_weight(index, weight)
+    }
+  }
+
+  _ = spanning.restore(forest.save()) catch _ { return proof_only(true) }
+  proof_only(false)
+}
+
+pub type Start = edges(Size) | distances(Size) | record
+
+pub type Change = add_edges(Size, List<Edge<Int>>) | add_items(List<Size>) | correct(Int, Int)
 
 // The rules above say "better" and "worse" by the package's own comparison, so this says what that
 // is.

@@ -1,6 +1,7 @@
 import json
-import spanning { Edge, Forest, Record }
-import ./model { indexes }
+import random
+import spanning { Edge, Forest, Goal, Record }
+import ./model { Cloud, Sketch, blocks_apart, indexes }
 
 fn is_no_larger(a: Int, b: Int) -> Bool { a.abs() <= b.abs() }
 
@@ -37,4 +38,46 @@ test "an older record takes whichever order it's restored with" {
   own.add_edges(0, [Edge(0, 1, -5)])
   expect indexes(own) == [0]
   expect spanning.restore(saved(own)) fails _
+}
+
+// This agrees with the natural order, so nothing in the links can give it away.
+fn is_at_most(a: Int, b: Int) -> Bool { a <= b }
+
+test "a record needs an order exactly if one was given when its forest was made or last restored" (
+  sketch: Sketch,
+  cloud: Cloud,
+  seed: u32,
+  goal: Goal,
+) {
+  var rng = random.new(seed), points = cloud.points, was_given = each(false, true)
+  var forest = match (each(false, true), was_given) {
+    (false, false) => spanning.of_edges(sketch.item_count, sketch.graph().edges, goal)
+    (false, true) =>
+      spanning.of_edges_with(sketch.item_count, sketch.graph().edges, is_at_most, goal)
+    (true, false) => spanning.of_distances(points, blocks_apart, goal)
+    (true, true) => spanning.of_distances_with(points, blocks_apart, is_at_most, goal)
+  }
+
+  for _ in 0..8 {
+    record = saved(forest)
+    if was_given {
+      expect spanning.restore(record) fails _
+    } else {
+      expect spanning.restore(record).save() == record
+    }
+
+    match rng.below(5) {
+      0 => forest.add_edges(1, [Edge<Int>(0, forest.item_count, rng.below(5))])
+      1 if forest.links.first() is some(link) => forest.correct_weight(link.index, link.weight - 1)
+      2 if record.source is :distances => {
+        points.push((0, 1))
+        forest.add_items(points, blocks_apart)
+      }
+      3 => {
+        forest = spanning.restore_with(record, is_at_most)
+        was_given = true
+      }
+      else => if not was_given { forest = spanning.restore(record) }
+    }
+  }
 }
