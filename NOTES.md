@@ -43,6 +43,9 @@
     link still comes before every other link that shares an item with it.
 15. A correction measures nothing, and costs at most about as much as restoring the forest.
 16. If my program has no claims or `must` lines of its own, I can release it with any total order.
+17. A forest that I save with an order of my own never comes back in the weights' natural order just
+    because I left mine out. It has one if I gave one when I made it or last restored it.
+18. Records that are already saved restore as before.
 
 ## Other rules
 - "About as much as sorting" means growing as a sort of shuffled edges does. The owner accepts the
@@ -50,6 +53,7 @@
 - If a forest was made from edges and the list is also too short, the reason given is the edges.
 - If several new pairs are bad, the one that's reported may not be the one that starting again would
   report. If a record has several faults, only one is named.
+- A record's JSON has `has_own_order` only if it's true.
 - A record with edges but no items has an impossible count. One with more links than edges is
   refused for its indexes.
 - Restoring limits the number of items only to what a list can hold (2^48). The owner wants no

@@ -84,15 +84,17 @@ fn main() {
 |-|-|-|
 | `add_edges(new_item_count, edges)` | Adds items, which are numbered on from the old ones, and edges between any items. The edges' indexes follow those of all earlier edges or pairs, kept or not. From then on the forest counts as made from edges, even if you added none. | `BadEdge`, with the index that the edge would have had, or `TooManyEdges` after 2^56 in all |
 | `add_items(items, distance)` | Grows a forest that was made from distances. `items` is the whole list, with the old ones first. It calls `distance` once for each pair that has a new item, with the earlier item first. Indexes follow the pairs of the longer list, so old links' can change. | `CantAddItems`, which is `made_from_edges` or `short_list`, before anything is measured. Otherwise as `of_distances` does |
-| `save()` | Gives a `Record`, with the `item_count`, `goal`, `source` and `links`. It can be written as JSON if the weights can. | |
-| `restore(record)`, `restore_with(record, is_at_most)` | Gives the forest back, without measuring anything. Use the second if you made it with an order of your own. | `BadRecord` |
+| `save()` | Gives a `Record`, with the `item_count`, `goal`, `source`, `links` and `has_own_order`. It can be written as JSON if the weights can. | |
+| `restore(record)`, `restore_with(record, is_at_most)` | Gives the forest back, without measuring anything. A forest with an order of your own needs the second, which takes any record. | `BadRecord` |
 
-`BadRecord` is `impossible_count`, `unknown_end`, `unordered_weight`, `index_out_of_range`, `repeated_index`, `out_of_order` or `cycle`. For distances, it may also be `wrong_pair`, where a link's index isn't its pair's or its later item comes first, or `unconnected_item`. A Record's JSON counts as saved data, so `stet accept` records its layout in your program.
+**An order of your own.** A forest has one if you gave one when you made it or last restored it, even one that acts just as `<=` does. Growing and correcting don't change that. Its record says so, and `restore` refuses it as `missing_order`, whatever its weights and before any other reason. Records that were saved before there was a `has_own_order` aren't protected: either call takes them, as it always did. To protect one, restore it with your order and save it again.
+
+Otherwise `BadRecord` is `impossible_count`, `unknown_end`, `unordered_weight`, `index_out_of_range`, `repeated_index`, `out_of_order` or `cycle`. For distances, it may also be `wrong_pair`, where a link's index isn't its pair's or its later item comes first, or `unconnected_item`. A Record's JSON counts as saved data, so `stet accept` records its layout in your program. If you recorded it without `has_own_order`, run that again.
 
 **What can't be checked.** A forest keeps neither your items nor your distance function, and a record has neither those nor your order, nor the edges that were dropped. So these can give a wrong forest with no warning:
 - Old items that have changed or moved, or another distance function, in `add_items`.
-- Another order, including `restore` in place of `restore_with`, if the links happen to be in that order too.
-- A record that was changed, but still looks like some forest's. A weight, an end, a count or the goal may be wrong, or a link of a forest of edges may be missing. Nor can it tell whether the pairs that were dropped could really have lost, as they couldn't all if the links have the worst weight that there is.
+- Another order in `restore_with`, if the links happen to be in that order too. It's up to you to give the right one. The same goes for `restore` of an older record that had an order of your own.
+- A record that was changed, but still looks like some forest's. A weight, an end, a count, the goal or `has_own_order` may be wrong, or a link of a forest of edges may be missing. Nor can it tell whether the pairs that were dropped could really have lost, as they couldn't all if the links have the worst weight that there is.
 
 A small record can name billions of items with no edges, and restoring it takes memory for each. So if you don't trust a record, look at its `item_count` first. And if your order isn't total, a forest's own record may be refused as `out_of_order`.
 
@@ -152,7 +154,8 @@ Here "the graph" is all the edges that you've given so far, with any corrected w
 **Growing, saving and restoring**
 - However you mix these, all of the above still holds, and the links, with their indexes and order, are those that everything at once would give. For `add_items`, that assumes the same old items and distance function, and for restoring, the same order.
 - Growing keeps the goal and the order, and a call that fails leaves the forest as it was.
-- A forest's own record is never refused. A record that's accepted has none of the faults that `BadRecord` names, and the forest has exactly the record's item count, goal, source and links.
+- A forest that was made or last restored with an order of your own never comes back from `restore`, however it has since grown or been corrected. `restore` gives `missing_order` exactly when the record says that it had one, and the record of a forest that was never given one doesn't.
+- Given its order, a forest's own record is never refused. A record that's accepted has none of the faults that `BadRecord` names, and the forest has exactly the record's item count, goal, source and links.
 
 **Correcting**
 - After a correction, all of the above holds for the graph with the new weight. It still holds if you then grow, correct, save or restore the forest. Every link is still there, with its ends and index.
@@ -170,7 +173,7 @@ Here "the graph" is all the edges that you've given so far, with any corrected w
 - An order of your own has to be total, and a distance function has to have no effects. Nothing checks either.
 - The proofs cover Int and F64 weights, but the best total is proved only for Int.
 - The rules for a distance function, including `add_items` and the refusals, are proved for any table of Int distances. For floats, they're proved only for the few distance functions that this project's own programs use.
-- The rules for restoring are proved for `restore_with`. For plain `restore`, it's proved only that a forest straight from `of_edges` comes back.
+- The rules for restoring are proved for `restore_with`. For plain `restore`, it's proved only when it asks for an order, that the forest has exactly the record's contents, and that one straight from `of_edges` comes back.
 - Which edge or pair a refusal names is proved for `of_edges_with` and `of_distances_with`, but not for plain `of_edges` and `of_distances`.
 - The proofs are about calls that return, and don't rule out a panic. They assume the claims of Stet's standard library, such as that its sort is stable.
 
@@ -179,11 +182,11 @@ Here "the graph" is all the edges that you've given so far, with any corrected w
 **Only tested**
 - That valid input doesn't panic. The tests compare forests, paths and groups with a plain model, on generated graphs, and compare the links on thousands of small graphs and with another library's at 300,000 items.
 - Other types of weight, such as Text and tuples, other float distances, and the failures' messages.
-- The rest of what plain `restore`, `of_edges` and `of_distances` do. Each is one line, which passes `<=` to its `_with` call.
+- The rest of what plain `restore`, `of_edges` and `of_distances` do. Each passes `<=` to its `_with` call.
 - That an order that isn't total still gives a spanning forest.
 - That a program with no claims of its own can be released. test/releases.sh releases four, and fails if any has something to prove.
 - That a distance function is called once for each pair, or each new pair, and that a path visits no item twice.
 - That a grown, corrected or restored forest gives the very same paths and groups, and not just ones that meet the rules above.
 - That a worse weight is refused only if some graph with the same record would lose the link, given room for a weight between the old and the new. The exception is a forest of distances, which refuses every worse weight that ties with an earlier link beside it.
-- Which reason a bad record is given, and that a record comes back from JSON unchanged.
+- Which other reason a bad record is given, and that a record comes back from JSON unchanged.
 - The costs. tests/memory.tests limits the bytes that making a forest, adding items or finding a path allocates, such as to 300 for each item of a distance function. test/costs.stet fails if making a forest takes two or three times as long as it does now, against a sort or a bare loop over the pairs. It also fails if groups, or a short or missing path for every item, take far longer than making the forest, or if growing or restoring takes three times as long as making a forest of the same links and edges, or items, or correcting twice as long as restoring. slow/photos.stet, which the gate leaves out, grows a forest of 50,100 hashes (`stet build slow/photos.stet -o tmp/photos`, then run that).

@@ -5,17 +5,29 @@ import ./links { Goal, Link, Order }
 import ./proofs/pairs { pair_number }
 
 // Its numbers are Ints, as an Edge's are, so that a bad one is refused with a reason.
-pub data Record<W: Owned> { item_count: Int, goal: Goal, source: Source, links: List<SavedLink<W>> }
+pub data Record<W: Owned> {
+  item_count: Int,
+  goal: Goal,
+  source: Source,
+  links: List<SavedLink<W>>,
+  // Whether it can only be restored with an order. Older records don't say, so they count as false.
+  has_own_order: Bool = false,
+}
 
-pub Record<W: Owned + Json> is Json { is_saved = true }
+pub Record<W: Owned + Json> is Json {
+  is_saved = true
+  omits_defaults = true
+}
 
 // What a forest was made from. The count includes the edges that weren't kept.
 pub type Source = edges(count: Int) | distances
 
 pub data SavedLink<W: Owned> { index: Int, a: Int, b: Int, weight: W }
 
-// Why no forest could have given a record. A position is a link's place among the record's links.
+// Why a record was refused: it needs the caller's order, or no forest could have given it. A
+// position is a link's place among the record's links.
 pub type BadRecord =
+  | missing_order
   | impossible_count
   | unconnected_item
   | unknown_end(position: Size)
@@ -29,6 +41,7 @@ pub type BadRecord =
 BadRecord is Shown {
   fn text(self) -> Text {
     match self {
+      :missing_order => "the forest had an order of your own, so give that order to restore_with"
       :impossible_count => "no forest has that number of items or edges"
       :unconnected_item => "there are too few links to connect all the items"
       :unknown_end(position) => "link {position} ends at an item that doesn't exist"
@@ -51,7 +64,7 @@ internal fn Source.edge_count(self, item_count: Size) -> Size {
   }
 }
 
-// Returns the record's links, once it has passed every check but the one for a cycle.
+// Returns the record's links, once it has passed every check but those for an order and a cycle.
 pub fn checked_links<W: Owned + Copy>(record: Record<W>, order: Order<W>) -> List<Link<W>>
     fails BadRecord {
   claim succeeds == is_well_formed(record, order)
@@ -128,7 +141,7 @@ pub spec fn are_saved_as<W: Owned>(links: [Link<W>], saved: [SavedLink<W>]) -> B
   }
 }
 
-// Whether a record has none of the faults that BadRecord names, apart from a cycle.
+// Whether a record has none of the faults that BadRecord names, but for an order or a cycle.
 pub spec fn is_well_formed<W: Owned>(record: Record<W>, order: Order<W>) -> Bool {
   0 <= record.item_count <= Size.max_items()
     and match record.source {

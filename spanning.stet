@@ -42,6 +42,8 @@ pub type Forest<W: Owned> {
   // The edges that were kept, best first, and earliest first among equals.
   pub readonly links: List<Link<W>>,
   order: Order<W>,
+  // Whether the caller gave that order, when the forest was made or last restored.
+  has_own_order: Bool,
   source: Source,
   trees: Trees,
 }
@@ -75,9 +77,11 @@ pub fn of_edges<W: Ordered + Owned + Copy>(
   })
 
   claim if succeeds { result.item_count == item_count and result.is_natural(goal) }
-  claim if succeeds { result.is_best_for(numbered(edges)) }
+  claim if succeeds {
+    result.is_best_for(numbered(edges)) and not result.needs_its_order()
+  }
 
-  of_edges_with(item_count, edges, in_natural_order, goal)
+  of_edges_with(item_count, edges, in_natural_order, goal).marked_as_natural()
 }
 
 // Like of_edges, for weights in an order of your own. `is_at_most` must be a total order, as `<=`
@@ -114,11 +118,13 @@ pub fn of_edges_with<W: Owned + Copy>(
   }
 
   claim if succeeds { identical(result.ordering(), Order { is_at_most, goal }) }
+  claim if succeeds { result.needs_its_order() }
   claim if succeeds and is_total(Order { is_at_most, goal }) { result.is_best_for(numbered(edges)) }
 
   order = Order { is_at_most, goal }
   check_edges(item_count, 0, edges, order)
-  assemble(item_count, sparse.grow(item_count, edges, order), order, :edges(edges.size))
+  branches = sparse.grow(item_count, edges, order)
+  assemble(item_count, branches, order, :edges(edges.size), has_own_order: true)
 }
 
 fn check_edges<W: Owned>(item_count: Size, first_index: Size, edges: [Edge<W>], order: Order<W>)
@@ -140,14 +146,14 @@ pub fn of_distances<T, W: Ordered + Owned + Copy, E>(
 ) -> Forest<W> fails BadDistance | E {
   claim succeeds == can_measure_all(items, distance, natural_order<W>(goal))
   claim if succeeds { result.item_count == items.size and result.is_natural(goal) }
-  claim if succeeds { result.is_from_distances() }
+  claim if succeeds { result.is_from_distances() and not result.needs_its_order() }
   claim if succeeds {
     every graph: [Link<W>] {
       if lists_pairs(graph, items, distance) { result.is_best_for(graph) }
     }
   }
 
-  of_distances_with(items, distance, in_natural_order, goal)
+  of_distances_with(items, distance, in_natural_order, goal).marked_as_natural()
 }
 
 // Like of_distances, for weights in an order of your own, which is as in of_edges_with.
@@ -168,6 +174,7 @@ pub fn of_distances_with<T, W: Owned + Copy, E>(
   claim succeeds == can_measure_all(items, distance, Order { is_at_most, goal })
   claim if succeeds { result.is_from_distances() }
   claim if succeeds { identical(result.ordering(), Order { is_at_most, goal }) }
+  claim if succeeds { result.needs_its_order() }
   claim if succeeds and is_total(Order { is_at_most, goal }) {
     every graph: [Link<W>] {
       if lists_pairs(graph, items, distance) { result.is_best_for(graph) }
@@ -175,10 +182,16 @@ pub fn of_distances_with<T, W: Owned + Copy, E>(
   }
 
   order = Order { is_at_most, goal }
-  assemble(items.size, dense.grow(items, distance, order), order, :distances)
+  assemble(items.size, dense.grow(items, distance, order), order, :distances, has_own_order: true)
 }
 
 fn in_natural_order<W: Ordered>(a: W, b: W) -> Bool { a <= b }
+
+// Records that a `_with` call's order was in_natural_order, and not one of the caller's.
+fn Forest.marked_as_natural(take self) -> Forest<W> {
+  @has_own_order = false
+  self
+}
 
 // Claims can't make a stored function themselves.
 fn natural_order<W: Ordered + Owned>(goal: Goal) -> Order<W> {
@@ -190,11 +203,13 @@ fn assemble<W: Owned + Copy>(
   branches: [Branch<W>],
   take order: Order<W>,
   source: Source,
+  has_own_order: Bool,
 ) -> Forest<W> {
   Forest {
     item_count,
     links: branches.map(branch => branch.link),
     order,
+    has_own_order,
     source,
     trees: Trees(item_count, branches),
   }
@@ -236,6 +251,7 @@ pub fn Forest.add_edges<W: Owned + Copy>(edit self, new_item_count: Size, edges:
   }
 
   claim if fails { identical(self, before) }
+  claim @needs_its_order() == before.needs_its_order()
   claim if succeeds {
     @item_count == count and identical(@ordering(), before.ordering()) and not @is_from_distances()
   }
@@ -266,7 +282,7 @@ pub fn Forest.add_edges<W: Owned + Copy>(edit self, new_item_count: Size, edges:
 
   spec all = candidates
   branches = sparse.regrow(item_count, candidates, @order)
-  self = assemble(item_count, branches, @order, :edges(first_index + edges.size))
+  self = assemble(item_count, branches, @order, :edges(first_index + edges.size), @has_own_order)
   prove every earlier: [Link<W>] {
     every graph: [Link<W>] {
       if before.is_best_for(earlier) and continues(graph, earlier, edges) { @is_best_for(graph) }
@@ -318,6 +334,7 @@ pub fn Forest.add_items<W: Owned + Copy, T, E>(
   }
 
   claim if fails or items.size == before.item_count { identical(self, before) }
+  claim @needs_its_order() == before.needs_its_order()
   claim if succeeds {
     @item_count == items.size and identical(@ordering(), before.ordering()) and @is_from_distances()
   }
@@ -351,7 +368,8 @@ pub fn Forest.add_items<W: Owned + Copy, T, E>(
   }
 
   candidates = dense.candidates(@links, @item_count, items, distance, @order)
-  self = assemble(items.size, sparse.regrow(items.size, candidates, @order), @order, :distances)
+  branches = sparse.regrow(items.size, candidates, @order)
+  self = assemble(items.size, branches, @order, :distances, @has_own_order)
 }
 
 // Why correct_weight refused. Each case holds the index that it was given.
@@ -392,6 +410,7 @@ pub fn Forest.correct_weight<W: Owned + Copy>(edit self, index: Int, take weight
   }
 
   claim if fails { identical(self, before) }
+  claim @needs_its_order() == before.needs_its_order()
   claim if succeeds {
     @item_count == before.item_count
       and @next_index() == before.next_index()
@@ -419,7 +438,8 @@ pub fn Forest.correct_weight<W: Owned + Copy>(edit self, index: Int, take weight
   candidates[position] = corrected
   spec all = candidates
   branches = sparse.regrow(@item_count, candidates, @order)
-  self = assemble(@item_count, branches, @order, :edges(@source.edge_count(@item_count)))
+  source = Source.edges(@source.edge_count(@item_count))
+  self = assemble(@item_count, branches, @order, source, @has_own_order)
   prove every earlier: [Link<W>] {
     every graph: [Link<W>] {
       if before.is_best_for(earlier) and corrects(graph, earlier, index, given) {
@@ -449,7 +469,8 @@ fn Forest.is_sure_to_keep(self, link: Link<W>, corrected: Link<W>) -> Bool {
 }
 
 // Returns a plain record of the forest, which can be written as JSON if its weights can. It has the
-// goal, but not the order, the items or the distance function.
+// goal, and says whether the order is your own, but has neither that order, the items nor the
+// distance function.
 pub fn Forest.save<W: Owned + Copy>(self) -> Record<W> {
   claim @is_saved_as(result)
 
@@ -458,21 +479,39 @@ pub fn Forest.save<W: Owned + Copy>(self) -> Record<W> {
     goal: @order.goal,
     source: @source,
     links: @links.map(Link { index, a, b, weight } => SavedLink { index, a, b, weight }),
+    has_own_order: @has_own_order,
   }
 }
 
-// Returns the forest that gave a record, if its weights were in their own order.
+// Returns the forest that gave a record. It refuses one that says it had an order of your own.
 pub fn restore<W: Ordered + Owned + Copy>(record: Record<W>) -> Forest<W> fails BadRecord {
-  restore_with(record, in_natural_order)
+  claim if record.has_own_order { fails :missing_order }
+  claim if fails :missing_order { record.has_own_order }
+  claim if succeeds {
+    result.is_saved_as(record) and result.is_natural(record.goal)
+  }
+
+  claim every original: Forest<W> {
+    every graph: [Link<W>] {
+      if not record.has_own_order
+          and original.could_give(record, graph, natural_order<W>(record.goal)) {
+        succeeds and result.is_best_for(graph)
+      }
+    }
+  }
+
+  if record.has_own_order { fail :missing_order }
+  restore_with(record, in_natural_order).marked_as_natural()
 }
 
-// Like restore, for a forest that was made with this order of your own.
+// Like restore, for any record. From then on the forest has this order of your own, and it's up to
+// you that it's the right one.
 pub fn restore_with<W: Owned + Copy>(
   record: Record<W>,
   take is_at_most: fn(W, W) -> Bool,
 ) -> Forest<W> fails BadRecord {
   claim if succeeds {
-    result.is_saved_as(record)
+    result.is_saved_as(Record { ..record, has_own_order: true })
       and identical(result.ordering(), Order { is_at_most, goal: record.goal })
       and is_well_formed(record, result.ordering())
       and has_no_cycle(result.links)
@@ -498,7 +537,7 @@ pub fn restore_with<W: Owned + Copy>(
   saved = records.checked_links(record, order)
   spec ordering = order
   branches = sparse.grow_ranked(record.item_count, saved, order)
-  forest = assemble(record.item_count, branches, order, record.source)
+  forest = assemble(record.item_count, branches, order, record.source, has_own_order: true)
   proof forest_has_no_cycle(forest)
   proof parts.links_connect_their_ends(saved)
   proof parts.forests_are_smallest(forest.links, saved)
@@ -689,9 +728,13 @@ pub spec fn Forest.is_best_for(self, graph: [Link<W>]) -> Bool {
 
 pub spec fn Forest.is_from_distances(self) -> Bool { @source is :distances }
 
+// Whether the forest's record can only be restored with an order.
+pub spec fn Forest.needs_its_order(self) -> Bool { @has_own_order }
+
 pub spec fn Forest.is_saved_as(self, record: Record<W>) -> Bool {
   record.item_count == @item_count
     and record.goal == @order.goal
+    and record.has_own_order == @has_own_order
     and record.source == @source
     and are_saved_as(@links, record.links)
 }

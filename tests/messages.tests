@@ -23,6 +23,9 @@ expect "{CantAddItems.made_from_edges}"
 expect "{CantAddItems.short_list(3, 4)}" == "the list has only 3 of the forest's 4 items"
 expect "{TooManyEdges {}}" == "there are no indexes left for more edges"
 
+expect "{BadRecord.missing_order}"
+  == "the forest had an order of your own, so give that order to restore_with"
+
 expect "{BadRecord.impossible_count}" == "no forest has that number of items or edges"
 expect "{BadRecord.unconnected_item}" == "there are too few links to connect all the items"
 expect "{BadRecord.unknown_end(1)}" == "link 1 ends at an item that doesn't exist"

@@ -13,19 +13,27 @@ fn saved(forest: Forest<Int>) -> Record<Int> {
 
 test "a forest of edges in an order of my own comes back only with an order" {
   record = saved(spanning.of_edges_with(2, [Edge(0, 1, 2)], is_no_larger))
-  expect spanning.restore(record) fails _
+  expect spanning.restore(record) fails :missing_order
   var forest = spanning.restore_with(record, is_no_larger)
   forest.add_edges(0, [Edge(0, 1, -5)])
   expect indexes(forest) == [0] and forest.links[0].weight == 2
   forest.correct_weight(0, 1)
-  expect spanning.restore(saved(forest)) fails _
+  expect spanning.restore(saved(forest)) fails :missing_order
 }
 
 test "so does a forest of distances" {
   var tree = spanning.of_distances_with([1, 9, 2], gap, is_no_larger)
-  expect spanning.restore(saved(tree)) fails _
+  expect spanning.restore(saved(tree)) fails :missing_order
   tree.add_items([1, 9, 2, 0], gap)
-  expect spanning.restore(saved(tree)) fails _
+  expect spanning.restore(saved(tree)) fails :missing_order
+}
+
+test "the missing order comes before any other reason" {
+  var record = spanning.of_edges_with(3, [Edge(0, 1, 2), Edge(1, 2, -5)], is_no_larger).save()
+  expect spanning.restore(record) fails :missing_order
+  record.item_count = -1
+  expect spanning.restore(record) fails :missing_order
+  expect spanning.restore_with(record, is_no_larger) fails :impossible_count
 }
 
 test "an older record takes whichever order it's restored with" {
@@ -37,7 +45,7 @@ test "an older record takes whichever order it's restored with" {
   expect indexes(natural) == [1] and indexes(spanning.restore(saved(natural))) == [1]
   own.add_edges(0, [Edge(0, 1, -5)])
   expect indexes(own) == [0]
-  expect spanning.restore(saved(own)) fails _
+  expect spanning.restore(saved(own)) fails :missing_order
 }
 
 // This agrees with the natural order, so nothing in the links can give it away.
@@ -61,14 +69,16 @@ test "a record needs an order exactly if one was given when its forest was made 
   for _ in 0..8 {
     record = saved(forest)
     if was_given {
-      expect spanning.restore(record) fails _
+      expect spanning.restore(record) fails :missing_order
     } else {
       expect spanning.restore(record).save() == record
     }
 
     match rng.below(5) {
       0 => forest.add_edges(1, [Edge<Int>(0, forest.item_count, rng.below(5))])
-      1 if forest.links.first() is some(link) => forest.correct_weight(link.index, link.weight - 1)
+      1 if forest.links.first() is some(link) => {
+        forest.correct_weight(link.index, link.weight - model.badness(1, goal))
+      }
       2 if record.source is :distances => {
         points.push((0, 1))
         forest.add_items(points, blocks_apart)

@@ -13,6 +13,8 @@ fn through_json(forest: Forest<Int>) -> Forest<Int> {
   spanning.restore(json.decode<Record<Int>>(json.encode(forest.save())))
 }
 
+fn is_no_larger(a: Int, b: Int) -> Bool { a.abs() <= b.abs() }
+
 // Users have files like these, so later versions have to read them.
 test "a record is written as plain JSON" {
   edges = spanning.of_edges(3, [Edge(1, 0, 4), Edge(0, 1, 6)], :maximum)
@@ -22,6 +24,11 @@ test "a record is written as plain JSON" {
   expect json.encode(spanning.of_distances([0, 3], steps_round).save())
     == `{"item_count":2,"goal":"minimum","source":"distances",`
       + `"links":[{"index":0,"a":0,"b":1,"weight":2}]}`
+  expect json.encode(spanning.of_edges(0, List<Edge<Int>>()).save())
+    == `{"item_count":0,"goal":"minimum","source":{"edges":0},"links":[]}`
+  expect json.encode(spanning.of_edges_with(2, [Edge(0, 1, 0)], is_no_larger).save())
+    == `{"item_count":2,"goal":"minimum","source":{"edges":1},`
+      + `"links":[{"index":0,"a":0,"b":1,"weight":0}],"has_own_order":true}`
 }
 
 test "a restored forest takes more edges, with its own goal" {
