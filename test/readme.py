@@ -1,0 +1,35 @@
+#!/usr/bin/env python3
+# Runs README.md's programs as a user would, in a project that adds this package.
+import pathlib
+import re
+import subprocess
+import sys
+import tempfile
+
+package = pathlib.Path.cwd()
+blocks = re.findall(r"^```stet\n(.*?)^```", (package / "README.md").read_text(), re.M | re.S)
+programs = [block for block in blocks if "fn main()" in block]
+
+
+def stet(folder, *args):
+    done = subprocess.run(["stet", *args], cwd=folder, capture_output=True, text=True)
+    if done.returncode != 0:
+        sys.exit(f"stet {' '.join(args)} failed:\n{done.stdout}{done.stderr}")
+    return done.stdout
+
+
+printed = []
+with tempfile.TemporaryDirectory() as folder:
+    stet(folder, "new", "user", "tool", "empty")
+    project = pathlib.Path(folder, "user")
+    stet(project, "add", str(package), "local/spanning")
+    for program in programs:
+        (project / "src/main.stet").write_text(program)
+        printed += stet(project, "run").splitlines()
+
+for what, answer in [
+    ("raises a refused route by its ends", "[(2, 3, 3), (0, 1, 4), (1, 2, 9)]"),
+    ("corrects a link after adding items", "[(1, 2, 0), (0, 2, 1), (0, 3, 1)] [3, 1, 2]"),
+]:
+    if answer not in printed:
+        sys.exit(f"README.md has no program that {what}, and prints {answer}")
