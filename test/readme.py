@@ -1,5 +1,6 @@
 #!/usr/bin/env python3
-# Runs README.md's programs as a user would, in a project that adds this package.
+# Runs README.md's programs as a user would, in a project that adds this package. A comment at
+# the end of a Console.print gives the line that it has to print.
 import pathlib
 import re
 import subprocess
@@ -25,7 +26,11 @@ with tempfile.TemporaryDirectory() as folder:
     stet(project, "add", str(package), "local/spanning")
     for program in programs:
         (project / "src/main.stet").write_text(program)
-        printed += stet(project, "run").splitlines()
+        lines = stet(project, "run").splitlines()
+        promised = re.findall(r"Console\.print\(.*?(?:  // (.*))?$", program, re.M)
+        if len(lines) != len(promised) or any(p and p != line for p, line in zip(promised, lines)):
+            sys.exit(f"{program}\nprinted {lines}, and not {promised}")
+        printed += lines
 
 for what, answer in [
     ("raises a refused route by its ends", "[(2, 3, 3), (0, 1, 4), (1, 2, 9)]"),

@@ -218,3 +218,42 @@ test "but for ties, a forest of distances refuses only what some pair could beat
     }
   }
 }
+
+fn routes(forest: Forest<Int>) -> Map<(Int, Int), Int> {
+  Map.of(forest.links, link => ((Int(link.a), Int(link.b)), link.weight))
+}
+
+// Corrects each link in turn, by the index that it has now.
+fn check_only_that_route_changes(forest: Forest<Int>, change: Int) {
+  for (a, b), weight in routes(forest) {
+    link = forest.links.first_where(link => link.joins(b, a)) else panic("it's one of the links")
+    var expected = routes(forest)
+    expected[(a, b)] = weight + change
+    expect routes(corrected(forest, link.index, weight + change)) == expected
+  }
+}
+
+test "however links were renumbered, the one that's found by its ends is the one that changes" (
+  sketch: Sketch,
+  cloud: Cloud,
+  goal: Goal,
+) {
+  plan = spanning.of_edges(sketch.item_count, sketch.graph().edges, goal)
+  kept = spanning.of_edges(plan.item_count, model.as_edges(plan.links), goal)
+  expect routes(kept) == routes(plan)
+  check_only_that_route_changes(kept, badness(9, goal))
+
+  var tree = spanning.of_distances(cloud.points[..cloud.points.size / 2], blocks_apart, goal)
+  tree.add_items(cloud.points, blocks_apart)
+  check_only_that_route_changes(tree, badness(-9, goal))
+}
+
+test "adding edges, correcting and restoring renumber no link" (cloud: Cloud, goal: Goal) {
+  tree = spanning.of_distances(cloud.points, blocks_apart, goal)
+  var forest = spanning.restore(tree.save())
+  if forest.links.last() is some(last) { forest.correct_weight(last.index, badness(-99, goal)) }
+  forest.add_edges(1, [Edge(0, tree.item_count, 0)])
+  for link in tree.links {
+    expect forest.links.first_where(now => now.joins(link.a, link.b))?.index == link.index
+  }
+}
