@@ -1,13 +1,7 @@
 # Notes
 
 ## Open questions about the spec
-- **What should happen when a link gets worse, and an edge that was dropped might now beat it?** The
-  ticket allows any new weight, but that clashes with rules 1 to 4 and 8. Correct link 1 of its
-  first forest from 6 to 9, and the dropped edge (0, 2, 7) is better: the total would be 16 where 14
-  is possible, and the groups at 7 would part items that this edge joins. A forest doesn't have its
-  dropped edges, and the ticket keeps its memory and records as they are. So the rules win, and such
-  a correction is refused (rule 14), even if the dropped edges happen to be harmless. To allow it,
-  either forests and records must keep those edges, or the rules must let a correction forget them.
+None.
 
 ## Rules that must always hold
 1. My forest connects everything that my edges connect, has no cycle, and no other such forest has
@@ -46,6 +40,7 @@
 17. A forest that I save with an order of my own never comes back in the weights' natural order just
     because I left mine out. It has one if I gave one when I made it or last restored it.
 18. Records that are already saved restore as before.
+19. An index always means the link that has it now, even if I noted it before links were renumbered.
 
 ## Other rules
 - "About as much as sorting" means growing as a sort of shuffled edges does. The owner accepts the

@@ -123,7 +123,47 @@ It fails with `BadCorrection`, and then leaves the forest as it was. Each case h
 - It has never dropped an edge or a pair.
 - It still counts as made from distances, and the link still comes before every other link that shares an item with it.
 
-Otherwise it refuses, even if the dropped edges happen to be harmless, or you're undoing a correction. Then change the weight in your own edges, and make the forest again. Or, to stay with the links that you have whatever they cost, make a forest of just those. That numbers them afresh, and takes worse weights too.
+Otherwise it refuses, even if the dropped edges happen to be harmless, or you're undoing a correction. Then change the weight in your own edges, and make the forest again. Or, to stay with the links that you have whatever they cost, make a forest of just those, with the same number of items, goal and order. That takes worse weights too, but it renumbers the links, so find yours again by its ends, as below.
+
+**An index always means the link that has it now.** A bare number can't tell which link you meant, so one that you noted before the links were renumbered may correct another link, with no warning. Two things renumber them:
+- `add_items`, since indexes then follow the pairs of the longer list.
+- Making a forest again from another list, such as just its links, since indexes then follow that list. Later ties go by the new indexes too.
+
+Adding edges, correcting, saving and restoring don't, though new edges or items may push a link out of the forest. To correct the link between two given items, look up its index just before the call. `joins` takes the two either way round.
+
+```stet
+import local/spanning { Edge, Forest }
+
+data NoLink {}
+
+fn correct_between(edit forest: Forest<Int>, a: Int, b: Int, weight: Int) {
+  index = forest.links.first_where(link => link.joins(a, b))?.index else fail NoLink {}
+  forest.correct_weight(index, weight)
+}
+
+fn routes(forest: Forest<Int>) -> List<(Size, Size, Int)> {
+  forest.links.map(link => (link.a, link.b, link.weight))
+}
+
+fn gap(a: Int, b: Int) -> Int { (a - b).abs() }
+
+fn main() {
+  // This plan refuses to raise the route between items 1 and 2, so we stay with just its links.
+  plan = spanning.of_edges(4, [Edge(0, 1, 4), Edge(1, 2, 6), Edge(0, 2, 7), Edge(2, 3, 3)])
+  edges = plan.links.map(link => Edge(link.a, link.b, link.weight))
+
+  // Give the plan's own goal. If it has an order of your own, give that to of_edges_with.
+  var kept = spanning.of_edges(plan.item_count, edges, :minimum)
+  correct_between(edit kept, 1, 2, 9)  // Its index was 1, and is now 2.
+  Console.print("{routes(kept)}")  // [(2, 3, 3), (0, 1, 4), (1, 2, 9)]
+
+  var tree = spanning.of_distances([1, 9, 2], gap)
+  tree.add_items([1, 9, 2, 0], gap)
+  correct_between(edit tree, 1, 2, 0)  // Its index was 2, and is now 3.
+  indexes = tree.links.map(link => link.index)
+  Console.print("{routes(tree)} {indexes}")  // [(1, 2, 0), (0, 2, 1), (0, 3, 1)] [3, 1, 2]
+}
+```
 
 ## Cost
 - **An edge list** takes one sort of the edges, and then close to linear time in the items and edges. With random weights, that's in all about 1.5 times as long as the sort with 1,000 edges for each item, 2 times with 10 for each, and 4 times on a grid of 1,000 by 1,000. With 2 million items and one random edge for each, it's 8 to 10 times (about 2 s), mostly in cache misses. Weights that are tied or already in order speed up only the sort, so the whole can then take 20 to 70 times as long as that. bench/main.stet times some others.
@@ -184,6 +224,7 @@ Here "the graph" is all the edges that you've given so far, with any corrected w
 - Other types of weight, such as Text and tuples, other float distances, and the failures' messages.
 - The rest of what plain `restore`, `of_edges` and `of_distances` do. Each passes `<=` to its `_with` call.
 - That an order that isn't total still gives a spanning forest.
+- That this page's programs print what their comments say.
 - That a program with no claims of its own can be released. test/releases.sh releases four, and fails if any has something to prove.
 - That a distance function is called once for each pair, or each new pair, and that a path visits no item twice.
 - That a grown, corrected or restored forest gives the very same paths and groups, and not just ones that meet the rules above.

@@ -391,6 +391,9 @@ BadCorrection is Shown {
 // what of_edges would give for all of them with that weight changed, and from then on it counts as
 // made from edges. A worse weight is refused if an edge that wasn't kept might beat it, since the
 // forest no longer has those. If this fails, the forest is unchanged.
+//
+// An index always means the link that has it now. add_items renumbers links, and so does making a
+// forest from another list, so after either, find the link again with Link.joins.
 pub fn Forest.correct_weight<W: Owned + Copy>(edit self, index: Int, take weight: W)
     fails BadCorrection {
   spec before = old self
