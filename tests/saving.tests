@@ -1,6 +1,6 @@
 import json
 import random
-import spanning { Edge, Forest, Goal, Record, SavedLink, TooManyEdges }
+import spanning { BadRecord, Edge, Forest, Goal, Record, SavedLink, TooManyEdges }
 import ./model { Cloud, Sketch, answer_alike, blocks_apart, indexes, steps_round }
 
 fn sample(goal: Goal) -> Forest<Int> {
@@ -116,6 +116,14 @@ test "a record of edges that no forest could have given is refused" {
   expect changed(forest, record => record.links[0].a = 3) fails :cycle(0)
   expect changed(forest, record => record.links[2].index = each(4, -1)) fails :index_out_of_range(2)
   expect changed(forest, record => record.links[2].index = 3) fails :repeated_index(3)
+}
+
+test "a damaged link is named by its position, which isn't its index" {
+  var record = sample(:minimum).save()
+  expect record.links[1].index == 0
+  record.links[1].b = 9
+  expect spanning.restore(record) fails BadRecord(reason)
+    and "{reason}" == "the link at position 1 ends at an item that doesn't exist"
 }
 
 // Its links are 1: (0, 2, 1), 4: (1, 3, 1) and 5: (2, 3, 1).
