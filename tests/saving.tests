@@ -227,3 +227,34 @@ test "a damaged record is refused exactly when no forest gives it" (
   check_damaged(spanning.of_edges(sketch.item_count, sketch.graph().edges, goal), seed)
   check_damaged(spanning.of_distances(cloud.points, blocks_apart, goal), seed)
 }
+
+// Only 12 isn't at most itself, so damage can give a weight that can't be ordered.
+fn is_at_most(a: Int, b: Int) -> Bool { a <= b and a != 12 }
+
+// Whether each number in a message is said to be a position or an index, and the record has it.
+fn labels_its_numbers(message: Str, record: Record<Int>) -> Bool {
+  var before = ""
+  for word in message.words() {
+    if word.to_int() is some(number) {
+      is_position = before.ends_with("the link at position ") and 0 <= number < record.links.size
+      is_index = before.ends_with("the index ") and record.links.any(link => link.index == number)
+      if not (is_position or is_index) { return false }
+    }
+
+    before.add("{word} ")
+  }
+
+  true
+}
+
+test "a refusal says whether a number is a position or an index" (cloud: Cloud, seed: u32) {
+  var rng = random.new(seed)
+  tree = spanning.of_distances(cloud.points, blocks_apart)
+  for _ in 0..20 {
+    var record = tree.save()
+    for _ in 0..1 + rng.below(2) { damage(edit record, edit rng) }
+    _ = spanning.restore_with(record, is_at_most) catch reason {
+      expect labels_its_numbers("{reason}", record)
+    }
+  }
+}
