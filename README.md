@@ -89,7 +89,7 @@ fn main() {
 
 **An order of your own.** A forest has one if you gave one when you made it or last restored it, even one that acts just as `<=` does. Growing and correcting don't change that. Its record says so, and `restore` refuses it as `missing_order`, whatever its weights and before any other reason. Records that were saved before there was a `has_own_order` aren't protected: either call takes them, as it always did. To protect one, restore it with your order and save it again.
 
-Otherwise `BadRecord` is `impossible_count`, `unknown_end`, `unordered_weight`, `index_out_of_range`, `repeated_index`, `out_of_order` or `cycle`. For distances, it may also be `wrong_pair`, where a link's index isn't its pair's or its later item comes first, or `unconnected_item`. A Record's JSON counts as saved data, so `stet accept` records its layout in your program. If you recorded it without `has_own_order`, run that again.
+Otherwise `BadRecord` is `impossible_count`, `unknown_end`, `unordered_weight`, `index_out_of_range`, `repeated_index`, `out_of_order` or `cycle`. For distances, it may also be `wrong_pair`, where a link's index isn't its pair's or its later item comes first, or `unconnected_item`. `repeated_index` holds an index. Any other number is a position in the record's `links`, as in "the link at position 1", and positions count from 0. A Record's JSON counts as saved data, so `stet accept` records its layout in your program. If you recorded it without `has_own_order`, run that again.
 
 **What can't be checked.** A forest keeps neither your items nor your distance function, and a record has neither those nor your order, nor the edges that were dropped. So these can give a wrong forest with no warning:
 - Old items that have changed or moved, or another distance function, in `add_items`.

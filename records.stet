@@ -25,7 +25,7 @@ pub type Source = edges(count: Int) | distances
 pub data SavedLink<W: Owned> { index: Int, a: Int, b: Int, weight: W }
 
 // Why a record was refused: it needs the caller's order, or no forest could have given it. A
-// position is a link's place among the record's links.
+// position is a link's place among the record's links, counting from 0.
 pub type BadRecord =
   | missing_order
   | impossible_count
@@ -44,14 +44,15 @@ BadRecord is Shown {
       :missing_order => "the forest had an order of your own, so give that order to restore_with"
       :impossible_count => "no forest has that number of items or edges"
       :unconnected_item => "there are too few links to connect all the items"
-      :unknown_end(position) => "link {position} ends at an item that doesn't exist"
-      :unordered_weight(position) =>
-        "the weight of link {position} can't be ordered, since it isn't at most itself"
-      :index_out_of_range(position) => "the index of link {position} is out of range"
-      :wrong_pair(position) => "the index of link {position} isn't that of its pair"
+      :unknown_end(position) => "the link at position {position} ends at an item that doesn't exist"
+      :unordered_weight(position) => "the weight of the link at position {position} can't be ordered, since it isn't at most itself"
+      :index_out_of_range(position) =>
+        "the index of the link at position {position} is out of range"
+      :wrong_pair(position) => "the index of the link at position {position} isn't that of its pair"
       :repeated_index(index) => "more than one link has the index {index}"
-      :out_of_order(position) => "link {position} belongs before the one that it follows"
-      :cycle(position) => "link {position} closes a cycle"
+      :out_of_order(position) =>
+        "the link at position {position} belongs before the one that it follows"
+      :cycle(position) => "the link at position {position} closes a cycle"
     }
   }
 }

@@ -28,15 +28,18 @@ expect "{BadRecord.missing_order}"
 
 expect "{BadRecord.impossible_count}" == "no forest has that number of items or edges"
 expect "{BadRecord.unconnected_item}" == "there are too few links to connect all the items"
-expect "{BadRecord.unknown_end(1)}" == "link 1 ends at an item that doesn't exist"
-expect "{BadRecord.index_out_of_range(1)}" == "the index of link 1 is out of range"
-expect "{BadRecord.wrong_pair(1)}" == "the index of link 1 isn't that of its pair"
+expect "{BadRecord.unknown_end(1)}" == "the link at position 1 ends at an item that doesn't exist"
+expect "{BadRecord.index_out_of_range(1)}" == "the index of the link at position 1 is out of range"
+expect "{BadRecord.wrong_pair(1)}" == "the index of the link at position 1 isn't that of its pair"
 expect "{BadRecord.repeated_index(7)}" == "more than one link has the index 7"
-expect "{BadRecord.out_of_order(1)}" == "link 1 belongs before the one that it follows"
-expect "{BadRecord.cycle(1)}" == "link 1 closes a cycle"
+
+expect "{BadRecord.out_of_order(1)}"
+  == "the link at position 1 belongs before the one that it follows"
+
+expect "{BadRecord.cycle(1)}" == "the link at position 1 closes a cycle"
 
 expect "{BadRecord.unordered_weight(1)}"
-  == "the weight of link 1 can't be ordered, since it isn't at most itself"
+  == "the weight of the link at position 1 can't be ordered, since it isn't at most itself"
 
 expect "{BadCorrection.unknown_link(-1)}" == "no link has the index -1"
 
