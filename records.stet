@@ -45,7 +45,9 @@ BadRecord is Shown {
       :impossible_count => "no forest has that number of items or edges"
       :unconnected_item => "there are too few links to connect all the items"
       :unknown_end(position) => "the link at position {position} ends at an item that doesn't exist"
-      :unordered_weight(position) => "the weight of the link at position {position} can't be ordered, since it isn't at most itself"
+      :unordered_weight(position) =>
+        "the weight of the link at position {position} can't be ordered, "
+          + "since it isn't at most itself"
       :index_out_of_range(position) =>
         "the index of the link at position {position} is out of range"
       :wrong_pair(position) => "the index of the link at position {position} isn't that of its pair"
