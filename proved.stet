@@ -293,6 +293,27 @@ pub fn saving_loses_nothing<W: Ordered + Owned + Copy>(
   )
 }
 
+// Rules 17 and 18. These claims aren't on restore itself, since the prover can't read that in a
+// program that doesn't call it.
+pub fn restore_naturally<W: Ordered + Owned + Copy>(record: Record<W>) -> Forest<W> {
+  claim if record.has_own_order { fails BadRecord.missing_order }
+  claim if fails BadRecord.missing_order { record.has_own_order }
+  claim if succeeds {
+    result.is_saved_as(record) and result.is_natural(record.goal)
+  }
+
+  claim every original: Forest<W> {
+    every graph: [Link<W>] {
+      if not record.has_own_order
+          and original.could_give(record, graph, spanning.natural_order<W>(record.goal)) {
+        succeeds and result.is_best_for(graph)
+      }
+    }
+  }
+
+  spanning.restore(record)
+}
+
 // Rule 17: however a forest got an order of my own, and however it then changed, its record never
 // comes back without one.
 pub fn own_order_is_never_lost(
@@ -437,6 +458,8 @@ pub fn calls_hold_for_ints_and_floats(
   _ = weights_can_come_later(item_count, floats, 0, 0.0, goal)
   _ = saving_loses_nothing(item_count, ints, goal)
   _ = saving_loses_nothing(item_count, floats, goal)
+  _ = restore_naturally(spanning.of_edges(item_count, ints, goal).save())
+  _ = restore_naturally(spanning.of_edges(item_count, floats, goal).save())
 }
 
 proof fn use_each_rule<W: Owned + Copy>(

@@ -194,7 +194,7 @@ fn Forest.marked_as_natural(take self) -> Forest<W> {
 }
 
 // Claims can't make a stored function themselves.
-fn natural_order<W: Ordered + Owned>(goal: Goal) -> Order<W> {
+internal fn natural_order<W: Ordered + Owned>(goal: Goal) -> Order<W> {
   Order { is_at_most: in_natural_order, goal }
 }
 
@@ -488,21 +488,6 @@ pub fn Forest.save<W: Owned + Copy>(self) -> Record<W> {
 
 // Returns the forest that gave a record. It refuses one that says it had an order of your own.
 pub fn restore<W: Ordered + Owned + Copy>(record: Record<W>) -> Forest<W> fails BadRecord {
-  claim if record.has_own_order { fails :missing_order }
-  claim if fails :missing_order { record.has_own_order }
-  claim if succeeds {
-    result.is_saved_as(record) and result.is_natural(record.goal)
-  }
-
-  claim every original: Forest<W> {
-    every graph: [Link<W>] {
-      if not record.has_own_order
-          and original.could_give(record, graph, natural_order<W>(record.goal)) {
-        succeeds and result.is_best_for(graph)
-      }
-    }
-  }
-
   if record.has_own_order { fail :missing_order }
   restore_with(record, in_natural_order).marked_as_natural()
 }
