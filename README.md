@@ -230,4 +230,4 @@ Here "the graph" is all the edges that you've given so far, with any corrected w
 - That a grown, corrected or restored forest gives the very same paths and groups, and not just ones that meet the rules above.
 - That a worse weight is refused only if some graph with the same record would lose the link, given room for a weight between the old and the new. The exception is a forest of distances, which refuses every worse weight that ties with an earlier link beside it.
 - Which other reason a bad record is given, and that a record comes back from JSON unchanged.
-- The costs. tests/memory.tests limits the bytes that making a forest, adding items or finding a path allocates, such as to 300 for each item of a distance function. test/costs.stet fails if making a forest takes two or three times as long as it does now, against a sort or a bare loop over the pairs. It also fails if groups, or a short or missing path for every item, take far longer than making the forest, or if growing or restoring takes three times as long as making a forest of the same links and edges, or items, or correcting twice as long as restoring. slow/photos.stet, which the gate leaves out, grows a forest of 50,100 hashes (`stet build slow/photos.stet -o tmp/photos`, then run that).
+- The costs. tests/memory.tests limits the bytes that making a forest, adding items or finding a path allocates, such as to 300 for each item of a distance function. test/costs.sh fails if making a forest takes two or three times as long as it does now, against a sort or a bare loop over the pairs. It also fails if groups, or a short or missing path for every item, take far longer than making the forest, or if growing or restoring takes three times as long as making a forest of the same links and edges, or items, or correcting twice as long as restoring. slow/photos.stet, which the gate leaves out, grows a forest of 50,100 hashes (`stet build slow/photos.stet -o tmp/photos`, then run that).

@@ -1,5 +1,5 @@
 // These count every byte that a call asks for, even if it's freed again, so they also limit the
-// most that it holds at once. test/costs.stet checks the time.
+// most that it holds at once. test/costs.sh checks the time.
 import random
 import sim
 import spanning { Edge, Goal }

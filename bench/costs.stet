@@ -1,7 +1,7 @@
 // Checks each call's time against a yardstick that's timed in the same run: a sort of the edges, a
 // bare loop over the pairs, or making the forest. It uses CPU time, and the best of a few tries, so
 // that other work on the machine matters little. Each limit for making a forest is two to three
-// times what was measured.
+// times what was measured on a plain build. test/costs.sh builds and runs this.
 import random
 import spanning { Edge }
 import unix { Process }
