@@ -67,9 +67,11 @@ fn check_distances(edit rng: random.Rng, limit: F64, item_count: Size) {
     "{item_count} points",
     limit,
     () => {
+      // Over `points` itself or a copy, the compiler runs this loop once for all the tries.
+      mirrored = points.map(p => (p.1, p.0))
       var total = 0.0
-      for at, p in points {
-        for q in points[..at] { total += gap(p, q) }
+      for at, p in mirrored {
+        for q in mirrored[..at] { total += gap(p, q) }
       }
 
       Int(total > 1.0)
