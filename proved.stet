@@ -254,7 +254,7 @@ pub fn edges_can_come_later<W: Ordered + Owned + Copy>(
   proof_only(grown.item_count == whole.item_count and identical(grown.links, whole.links))
 }
 
-// Rules 8 and 13: a correction that's accepted gives what the right weight would have at first.
+// Rule 8: a correction that's accepted gives what the right weight would have at first.
 pub fn weights_can_come_later<W: Ordered + Owned + Copy>(
   item_count: Size,
   edges: [Edge<W>],
@@ -275,7 +275,7 @@ pub fn weights_can_come_later<W: Ordered + Owned + Copy>(
   proof_only(identical(corrected.links, whole.links))
 }
 
-// Rules 8 and 11: a forest's own record is never refused, and gives it back.
+// Rules 8 and 9: a forest's own record is never refused, and gives it back.
 pub fn saving_loses_nothing<W: Ordered + Owned + Copy>(
   item_count: Size,
   edges: [Edge<W>],
@@ -293,7 +293,7 @@ pub fn saving_loses_nothing<W: Ordered + Owned + Copy>(
   )
 }
 
-// Rules 17 and 18. These claims aren't on restore itself, since the prover can't read that in a
+// Rules 9 and 10. These claims aren't on restore itself, since the prover can't read that in a
 // program that doesn't call it.
 pub fn restore_naturally<W: Ordered + Owned + Copy>(record: Record<W>) -> Forest<W> {
   claim if record.has_own_order { fails BadRecord.missing_order }
@@ -314,7 +314,7 @@ pub fn restore_naturally<W: Ordered + Owned + Copy>(record: Record<W>) -> Forest
   spanning.restore(record)
 }
 
-// Rule 17: however a forest got an order of my own, and however it then changed, its record never
+// Rule 10: however a forest got an order of my own, and however it then changed, its record never
 // comes back without one.
 pub fn own_order_is_never_lost(
   edges: [Edge<Int>],
