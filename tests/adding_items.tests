@@ -38,6 +38,13 @@ test "so is one that has had edges added, even if they were none" {
   expect forest.add_items([1, 9, 2, 4], never_called) fails :made_from_edges
 }
 
+test "a forest of distances that refused an edge still takes items" {
+  var forest = spanning.of_distances([1, 9, 2], (a, b) => (a - b).abs())
+  expect forest.add_edges(0, [Edge(0, 3, 1)]) fails :unknown_end(3)
+  forest.add_items([1, 9, 2, 8], (a, b) => (a - b).abs())
+  expect indexes(forest) == [1, 4, 5]
+}
+
 test "each pair that has a new item is measured once, with the earlier item first" {
   items = List.filled_by(30, item => item)
   old_count = each(0..=30)

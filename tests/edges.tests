@@ -56,6 +56,10 @@ test "of several bad edges, the first is named" {
   expect spanning.of_edges(2, [Edge(0, 2, 1.0), Edge(0, 1, nan)]) fails :unknown_end(0)
 }
 
+test "an edge with an unknown end and a NaN is refused for its end" {
+  expect spanning.of_edges(2, [Edge(0, 2, 0.0 / 0.0)]) fails :unknown_end(0)
+}
+
 fn matches_kruskal(graph: Graph, goal: Goal) -> Bool {
   spanning.of_edges(graph.item_count, graph.edges, goal).links == model.kruskal(graph, goal)
 }

@@ -1,5 +1,5 @@
 import random
-import spanning { Edge, Goal }
+import spanning { BadDistance, BadThreshold, Edge, Goal }
 import ./model { Sketch }
 
 // A variant has no `<=` of its own.
@@ -31,6 +31,18 @@ fn is_less(a: Int, b: Int) -> Bool { a < b }
 
 test "an order that's strict by mistake is refused" {
   expect spanning.of_edges_with(2, [Edge(0, 1, 5)], is_less) fails :unordered_weight(0)
+}
+
+test "a strict order of distances is refused as soon as there's a weight to compare" {
+  expect spanning.of_distances_with([1, 9], (a, b) => b - a, is_less) fails BadDistance {
+    a: 0,
+    b: 1,
+  }
+
+  var lone = spanning.of_distances_with([1], (a, b) => b - a, is_less)
+  expect lone.add_items([1, 9], (a, b) => b - a) fails BadDistance { a: 0, b: 1 }
+  expect lone.groups_at(3) fails BadThreshold {}
+  expect lone.split_into(1).members == [[0]]
 }
 
 fn is_no_farther(a: F64, b: F64) -> Bool { b.is_nan() or a <= b }

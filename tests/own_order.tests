@@ -48,6 +48,26 @@ test "an older record takes whichever order it's restored with" {
   expect spanning.restore(saved(own)) fails :missing_order
 }
 
+test "a restored forest keeps both its goal and my order, for groups, paths and corrections" {
+  edges = [Edge(0, 1, -6), Edge(1, 2, 6), Edge(0, 2, -7), Edge(2, 3, 3), Edge(1, 3, -3)]
+  record = saved(spanning.of_edges_with(4, edges, is_no_larger, :maximum))
+  var forest = spanning.restore_with(record, is_no_larger)
+  expect indexes(forest) == [2, 0, 3] and forest.groups_at(-6).members == [[0, 1, 2], [3]]
+  path = try forest.bottleneck_path(1, 3)
+  expect path.items == [1, 0, 2, 3] and path.worst?.index == 3
+
+  forest.correct_weight(3, -7)
+  expect indexes(forest) == [2, 3, 0] and (try forest.bottleneck_path(1, 3)).worst?.index == 0
+  expect forest.correct_weight(0, 5) fails :might_be_beaten(0)
+}
+
+test "a record that says it has no order of my own restores, and is saved without saying so" {
+  fields = `"item_count":2,"goal":"maximum","source":"distances",`
+    + `"links":[{"index":0,"a":0,"b":1,"weight":8}]`
+  record = json.decode<Record<Int>>(`{` + fields + `,"has_own_order":false}`)
+  expect json.encode(spanning.restore(record).save()) == `{` + fields + `}`
+}
+
 // This agrees with the natural order, so nothing in the links can give it away.
 fn is_at_most(a: Int, b: Int) -> Bool { a <= b }
 

@@ -32,6 +32,10 @@ test "an item that doesn't exist is refused" {
   expect sample(:minimum).bottleneck_path(item, item) fails UnknownItem { item }
 }
 
+test "if neither end of a path exists, the start is named" {
+  expect spanning.of_edges(2, [Edge(0, 1, 4)]).bottleneck_path(7, -1) fails UnknownItem { item: 7 }
+}
+
 fn check_path(graph: Graph, forest: Forest<Int>, goal: Goal, start: Size, end: Size) {
   best = model.bottleneck(graph, start, end, goal)
   found = forest.bottleneck_path(start, end)

@@ -118,6 +118,18 @@ test "a record of edges that no forest could have given is refused" {
   expect changed(forest, record => record.links[2].index = 3) fails :repeated_index(3)
 }
 
+test "a record is refused for an unknown end, then for its order, and then for a cycle" {
+  var record = sample(:minimum).save()
+  expect record.links.map(link => link.index) == [3, 0, 1]
+  record.links.swap(0, 1)
+  record.links[2].b = 9
+  expect spanning.restore(record) fails :unknown_end(2)
+  record.links[2].b = 0
+  expect spanning.restore(record) fails :out_of_order(1)
+  record.links.swap(0, 1)
+  expect spanning.restore(record) fails :cycle(2)
+}
+
 test "a damaged link is named by its position, which isn't its index" {
   var record = sample(:minimum).save()
   expect record.links[1].index == 0
@@ -163,6 +175,14 @@ test "a forest that has used up its indexes takes no more edges" {
   expect forest.add_edges(0, [Edge(0, 3, 1), Edge(0, 3, 1)]) fails TooManyEdges {}
   forest.add_edges(0, [Edge(0, 3, 1)])
   expect indexes(through_json(forest)) == [Size.largest() - 1, 3, 0]
+}
+
+test "a forest with no indexes left says so first, and still takes items and corrections" {
+  var forest = changed(sample(:minimum), record => record.source = :edges(1 << 56))
+  expect forest.add_edges(0, [Edge(0, 9, 1)]) fails TooManyEdges {}
+  forest.add_edges(1, List<Edge<Int>>())
+  forest.correct_weight(1, 2)
+  expect forest.item_count == 5 and indexes(forest) == [1, 3, 0]
 }
 
 // Tries to give a record by making a forest, with a loop or a very long distance wherever the
