@@ -1,10 +1,7 @@
 import random
 import spanning { Edge, Forest, Goal }
-import ./model { Cloud, Graph, answer_alike, indexes }
-
-fn sample(goal: Goal) -> Forest<Int> {
-  spanning.of_edges(4, [Edge(0, 1, 4), Edge(1, 2, 6), Edge(0, 2, 7), Edge(2, 3, 3)], goal)
-}
+import ./helpers { answer_alike, gap, indexes, is_no_longer, sample }
+import ./model { Cloud, Graph }
 
 test "new edges replace worse links, and lose ties to old ones" {
   var forest = sample(:minimum)
@@ -25,7 +22,7 @@ test "a maximum forest stays one" {
 }
 
 test "new edges come after all the pairs, and after edges that weren't kept" {
-  var forest = spanning.of_distances([1, 9, 2], (a, b) => (a - b).abs())
+  var forest = spanning.of_distances([1, 9, 2], gap)
   expect indexes(forest) == [1, 2]
   forest.add_edges(0, [Edge(0, 1, 7)])
   expect indexes(forest) == [1, 2]
@@ -47,8 +44,6 @@ test "of several bad new edges, the first is named" {
   expect forest.add_edges(0, [Edge(1, 1, nan), Edge(-1, 0, 1.0)]) fails :unordered_weight(1)
   expect forest.add_edges(0, [Edge(-1, 0, 1.0), Edge(1, 1, nan)]) fails :unknown_end(1)
 }
-
-fn is_no_longer(a: Text, b: Text) -> Bool { a.size <= b.size }
 
 test "new edges are ranked in the forest's own order" {
   var forest = spanning.of_edges_with(2, [Edge<Text>(0, 1, "aaa")], is_no_longer)

@@ -1,8 +1,7 @@
 import random
 import spanning { BadDistance, Edge, Forest, Goal }
-import ./model { Cloud, answer_alike, blocks_apart, indexes, steps_round }
-
-fn ring() -> Forest<Int> { spanning.of_distances([0, 3, 1, 2], steps_round) }
+import ./helpers { answer_alike, gap, indexes, is_no_longer, ring, steps_round }
+import ./model { Cloud, blocks_apart }
 
 fn ends(forest: Forest<Int>) -> List<(Int, Int)> { forest.links.map(link => (link.a, link.b)) }
 
@@ -33,15 +32,15 @@ test "a forest made from edges is refused, even an empty one" {
 }
 
 test "so is one that has had edges added, even if they were none" {
-  var forest = spanning.of_distances([1, 9, 2], (a, b) => (a - b).abs())
+  var forest = spanning.of_distances([1, 9, 2], gap)
   forest.add_edges(0, [Edge(0, 1, 7), Edge(0, 1, 5)].first_items(each(0, 2)))
   expect forest.add_items([1, 9, 2, 4], never_called) fails :made_from_edges
 }
 
 test "a forest of distances that refused an edge still takes items" {
-  var forest = spanning.of_distances([1, 9, 2], (a, b) => (a - b).abs())
+  var forest = spanning.of_distances([1, 9, 2], gap)
   expect forest.add_edges(0, [Edge(0, 3, 1)]) fails :unknown_end(3)
-  forest.add_items([1, 9, 2, 8], (a, b) => (a - b).abs())
+  forest.add_items([1, 9, 2, 8], gap)
   expect indexes(forest) == [1, 4, 5]
 }
 
@@ -83,8 +82,6 @@ test "a bad distance or a failure at any new pair is reported, and changes nothi
   forest.add_items(items, (x, y) => F64(y - x))
   expect forest.links == spanning.of_distances(items, (x, y) => F64(y - x)).links
 }
-
-fn is_no_longer(a: Text, b: Text) -> Bool { a.size <= b.size }
 
 test "new distances are ranked in the forest's own order" {
   var forest = spanning.of_distances_with(["aaa", "b"], (a, b) => a + b, is_no_longer)

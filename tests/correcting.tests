@@ -1,18 +1,13 @@
 import json
 import random
 import spanning { Edge, Forest, Goal, Link, Record }
-import ./model { Cloud, Graph, Sketch, answer_alike, badness, blocks_apart, indexes }
-
-fn sample(goal: Goal = :minimum) -> Forest<Int> {
-  spanning.of_edges(4, [Edge(0, 1, 4), Edge(1, 2, 6), Edge(0, 2, 7), Edge(2, 3, 3)], goal)
-}
+import ./helpers { answer_alike, gap, indexes, is_no_longer, sample }
+import ./model { Cloud, Graph, Sketch, badness, blocks_apart }
 
 fn corrected(take forest: Forest<Int>, index: Int, weight: Int) -> Forest<Int> {
   forest.correct_weight(index, weight)
   forest
 }
-
-fn gap(a: Int, b: Int) -> Int { (a - b).abs() }
 
 test "links, paths and groups go by a corrected weight" {
   forest = corrected(sample(), 1, 2)
@@ -101,8 +96,6 @@ test "a correction is saved, and a restored or grown forest can be corrected" {
   forest.correct_weight(4, 1)
   expect indexes(forest) == [4, 1, 3]
 }
-
-fn is_no_longer(a: Text, b: Text) -> Bool { a.size <= b.size }
 
 test "a correction goes by the caller's own order, and keeps a new weight that only ties" {
   edges = [Edge<Text>(0, 1, "bb"), Edge<Text>(1, 2, "ccc"), Edge<Text>(0, 2, "dddd")]

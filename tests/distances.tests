@@ -1,8 +1,7 @@
 import random
 import spanning { BadDistance, Edge, Goal }
+import ./helpers { gap, is_no_longer }
 import ./model { Graph, pairs }
-
-fn gap(x: Int, y: Int) -> Int { (x - y).abs() }
 
 test "points on a line are joined to their neighbors, or to the far end" {
   points = [10, 0, 11, 4]
@@ -52,8 +51,6 @@ fn size_gap(a: Str, b: Str) -> Int {
 test "a failure of the distance function reaches the caller" {
   expect spanning.of_distances(["fig", "pear", " "], size_gap) fails Unreadable { name: " " }
 }
-
-fn is_no_longer(a: Text, b: Text) -> Bool { a.size <= b.size }
 
 test "distances may be in an order of the caller's" {
   forest = spanning.of_distances_with(["aaa", "b", "cc"], (a, b) => a + b, is_no_longer)

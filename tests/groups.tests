@@ -1,21 +1,20 @@
 import spanning { BadThreshold, Edge, Forest, Goal, ImpossibleCount }
+import ./helpers { is_no_longer }
 import ./model { Cloud, Graph, Sketch }
 
-fn sample(goal: Goal) -> Forest<Int> {
+fn square_and_loner(goal: Goal) -> Forest<Int> {
   spanning.of_edges(5, [Edge(4, 0, 1), Edge(3, 1, 5), Edge(0, 3, 5), Edge(4, 1, 9)], goal)
 }
 
 test "an edge that ties with the threshold stays" {
-  expect sample(:minimum).groups_at(4).members == [[0, 4], [1], [2], [3]]
-  expect sample(:minimum).groups_at(5).members == [[0, 1, 3, 4], [2]]
+  expect square_and_loner(:minimum).groups_at(4).members == [[0, 4], [1], [2], [3]]
+  expect square_and_loner(:minimum).groups_at(5).members == [[0, 1, 3, 4], [2]]
 }
 
 test "in a maximum forest, it's the lighter edges that are removed" {
-  groups = sample(:maximum).groups_at(9)
+  groups = square_and_loner(:maximum).groups_at(9)
   expect groups.members == [[0], [1, 4], [2], [3]] and groups.group_of == [0, 1, 2, 3, 1]
 }
-
-fn is_no_longer(a: Text, b: Text) -> Bool { a.size <= b.size }
 
 test "a threshold is compared in the forest's own order" {
   edges: List<Edge<Text>> = [Edge(0, 1, "zz"), Edge(1, 2, "aaa")]
@@ -49,12 +48,13 @@ test "so they are for items with distances" (cloud: Cloud, goal: Goal) {
 }
 
 test "a count that falls inside a tie cuts the later edge" {
-  expect sample(:minimum).split_into(3).members == [[0, 4], [1, 3], [2]]
+  expect square_and_loner(:minimum).split_into(3).members == [[0, 4], [1, 3], [2]]
 }
 
 test "an impossible count is refused, with the range that's possible" {
   count = each(Int.min_value(), -1, 0, 1, 6, Int.max_value())
-  expect sample(:minimum).split_into(count) fails ImpossibleCount { count, fewest: 2, most: 5 }
+  forest = square_and_loner(:minimum)
+  expect forest.split_into(count) fails ImpossibleCount { count, fewest: 2, most: 5 }
 }
 
 test "no items make no groups" {

@@ -3,15 +3,14 @@
 import random
 import sim
 import spanning { Edge, Goal }
+import ./helpers { gap }
 
 // At 2,000 items, keeping even one bit for each pair would go over the limit.
 test "a distance function takes linear memory" {
   item_count = each(100, 2000)
   goal = each(Goal.all)
   items = List.filled_by(item_count, item => item * 7919 % 1009)
-  bytes = sim.bytes_allocated(() => {
-    _ = spanning.of_distances(items, (a, b) => (a - b).abs(), goal)
-  })
+  bytes = sim.bytes_allocated(() => { _ = spanning.of_distances(items, gap, goal) })
 
   expect bytes <= 300 * item_count
 }
@@ -19,8 +18,8 @@ test "a distance function takes linear memory" {
 test "so does adding items, however many they are" {
   item_count = 2000
   items = List.filled_by(item_count, item => item * 7919 % 1009)
-  var forest = spanning.of_distances(items[..each(0, 1, 1000, 1950, 1999)], (a, b) => (a - b).abs())
-  bytes = sim.bytes_allocated(() => forest.add_items(items, (a, b) => (a - b).abs()))
+  var forest = spanning.of_distances(items[..each(0, 1, 1000, 1950, 1999)], gap)
+  bytes = sim.bytes_allocated(() => forest.add_items(items, gap))
   expect bytes <= 800 * item_count
 }
 

@@ -1,5 +1,5 @@
 // Slow, plain answers that are written from SPEC.md, and use only the package's types.
-import spanning { Edge, Forest, Goal, Groups, Link }
+import spanning { Edge, Goal, Groups, Link }
 
 pub data Graph { item_count: Size, edges: List<Edge<Int>> }
 
@@ -106,28 +106,6 @@ pub fn groups(item_count: Size, edges: [Edge<Int>]) -> Groups {
     group_of: labels.map(label => firsts.count(first => first < label)),
   }
 }
-
-pub fn indexes<W: Owned>(forest: Forest<W>) -> List<Int> { forest.links.map(link => link.index) }
-
-// Whether two forests give the same answer to every question.
-pub fn answer_alike(forest: Forest<Int>, other: Forest<Int>) -> Bool {
-  count = forest.item_count
-  if count != other.item_count or forest.links != other.links { return false }
-  for start in 0..count {
-    for end in 0..count {
-      if forest.bottleneck_path(start, end) != other.bottleneck_path(start, end) { return false }
-    }
-  }
-
-  for group_count in forest.tree_count()..=count {
-    if forest.split_into(group_count) != other.split_into(group_count) { return false }
-  }
-
-  forest.links.all(link => forest.groups_at(link.weight) == other.groups_at(link.weight))
-}
-
-// The fewest steps between two places on a ring of five.
-pub fn steps_round(x: Int, y: Int) -> Int { min((x - y).abs(), 5 - (x - y).abs()) }
 
 pub fn pairs(item_count: Size) -> List<(Int, Int)> {
   var all = List<(Int, Int)>()

@@ -1,5 +1,6 @@
 import random
 import spanning { BadDistance, BadThreshold, Edge, Goal }
+import ./helpers { is_no_larger }
 import ./model { Sketch }
 
 // A variant has no `<=` of its own.
@@ -15,8 +16,6 @@ test "an order may be on any type, and may depend on data" {
   expect spanning.of_edges_with(2, edges, by_fun).links[0].weight == :gravel
   expect spanning.of_edges_with(2, edges, by_fun, :maximum).links[0].weight == :paved
 }
-
-fn is_no_larger(a: Int, b: Int) -> Bool { a.abs() <= b.abs() }
 
 test "different weights tie if the order ranks them the same" (sketch: Sketch, goal: Goal) {
   graph = sketch.graph()

@@ -1,31 +1,24 @@
 import json
 import random
 import spanning { Edge, Forest, Goal, Record }
-import ./model { Cloud, Sketch, blocks_apart, indexes }
-
-fn is_no_larger(a: Int, b: Int) -> Bool { a.abs() <= b.abs() }
-
-fn gap(a: Int, b: Int) -> Int { (a - b).abs() }
-
-fn saved(forest: Forest<Int>) -> Record<Int> {
-  json.decode<Record<Int>>(json.encode(forest.save()))
-}
+import ./helpers { gap, indexes, is_no_larger, through_json }
+import ./model { Cloud, Sketch, blocks_apart }
 
 test "a forest of edges in an order of my own comes back only with an order" {
-  record = saved(spanning.of_edges_with(2, [Edge(0, 1, 2)], is_no_larger))
+  record = through_json(spanning.of_edges_with(2, [Edge(0, 1, 2)], is_no_larger))
   expect spanning.restore(record) fails :missing_order
   var forest = spanning.restore_with(record, is_no_larger)
   forest.add_edges(0, [Edge(0, 1, -5)])
   expect indexes(forest) == [0] and forest.links[0].weight == 2
   forest.correct_weight(0, 1)
-  expect spanning.restore(saved(forest)) fails :missing_order
+  expect spanning.restore(through_json(forest)) fails :missing_order
 }
 
 test "so does a forest of distances" {
   var tree = spanning.of_distances_with([1, 9, 2], gap, is_no_larger)
-  expect spanning.restore(saved(tree)) fails :missing_order
+  expect spanning.restore(through_json(tree)) fails :missing_order
   tree.add_items([1, 9, 2, 0], gap)
-  expect spanning.restore(saved(tree)) fails :missing_order
+  expect spanning.restore(through_json(tree)) fails :missing_order
 }
 
 test "the missing order comes before any other reason" {
@@ -42,15 +35,15 @@ test "an older record takes whichever order it's restored with" {
   record = json.decode<Record<Int>>(text)
   var natural = spanning.restore(record), own = spanning.restore_with(record, is_no_larger)
   natural.add_edges(0, [Edge(0, 1, -5)])
-  expect indexes(natural) == [1] and indexes(spanning.restore(saved(natural))) == [1]
+  expect indexes(natural) == [1] and indexes(spanning.restore(through_json(natural))) == [1]
   own.add_edges(0, [Edge(0, 1, -5)])
   expect indexes(own) == [0]
-  expect spanning.restore(saved(own)) fails :missing_order
+  expect spanning.restore(through_json(own)) fails :missing_order
 }
 
 test "a restored forest keeps both its goal and my order, for groups, paths and corrections" {
   edges = [Edge(0, 1, -6), Edge(1, 2, 6), Edge(0, 2, -7), Edge(2, 3, 3), Edge(1, 3, -3)]
-  record = saved(spanning.of_edges_with(4, edges, is_no_larger, :maximum))
+  record = through_json(spanning.of_edges_with(4, edges, is_no_larger, :maximum))
   var forest = spanning.restore_with(record, is_no_larger)
   expect indexes(forest) == [2, 0, 3] and forest.groups_at(-6).members == [[0, 1, 2], [3]]
   path = try forest.bottleneck_path(1, 3)
@@ -69,7 +62,7 @@ test "a record that says it has no order of my own restores, and is saved withou
 }
 
 // This agrees with the natural order, so nothing in the links can give it away.
-fn is_at_most(a: Int, b: Int) -> Bool { a <= b }
+fn agrees_with_natural(a: Int, b: Int) -> Bool { a <= b }
 
 test "a record needs an order exactly if one was given when its forest was made or last restored" (
   sketch: Sketch,
@@ -81,13 +74,13 @@ test "a record needs an order exactly if one was given when its forest was made 
   var forest = match (each(false, true), was_given) {
     (false, false) => spanning.of_edges(sketch.item_count, sketch.graph().edges, goal)
     (false, true) =>
-      spanning.of_edges_with(sketch.item_count, sketch.graph().edges, is_at_most, goal)
+      spanning.of_edges_with(sketch.item_count, sketch.graph().edges, agrees_with_natural, goal)
     (true, false) => spanning.of_distances(points, blocks_apart, goal)
-    (true, true) => spanning.of_distances_with(points, blocks_apart, is_at_most, goal)
+    (true, true) => spanning.of_distances_with(points, blocks_apart, agrees_with_natural, goal)
   }
 
   for _ in 0..8 {
-    record = saved(forest)
+    record = through_json(forest)
     if was_given {
       expect spanning.restore(record) fails :missing_order
     } else {
@@ -104,7 +97,7 @@ test "a record needs an order exactly if one was given when its forest was made 
         forest.add_items(points, blocks_apart)
       }
       3 => {
-        forest = spanning.restore_with(record, is_at_most)
+        forest = spanning.restore_with(record, agrees_with_natural)
         was_given = true
       }
       else => if not was_given { forest = spanning.restore(record) }

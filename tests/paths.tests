@@ -1,35 +1,35 @@
 import spanning { Edge, Forest, Goal, UnknownItem }
 import ./model { Graph, Sketch }
 
-fn sample(goal: Goal) -> Forest<Int> {
+fn square_and_pair(goal: Goal) -> Forest<Int> {
   edges = [Edge(0, 3, 5), Edge(0, 1, 2), Edge(2, 1, 4), Edge(2, 3, 3), Edge(4, 5, 1)]
   spanning.of_edges(6, edges, goal)
 }
 
 test "a path goes the long way round to avoid a bad edge" {
-  path = try sample(:minimum).bottleneck_path(3, 0)
+  path = try square_and_pair(:minimum).bottleneck_path(3, 0)
   expect path.items == [3, 2, 1, 0]
   expect path.links.map(link => link.index) == [3, 2, 1]
   expect path.worst?.weight == 4
 }
 
 test "in a maximum forest, the worst edge is the lightest" {
-  path = try sample(:maximum).bottleneck_path(0, 1)
+  path = try square_and_pair(:maximum).bottleneck_path(0, 1)
   expect path.items == [0, 3, 2, 1] and path.worst?.weight == 3
 }
 
 test "a path from an item to itself has no worst edge" {
-  path = try sample(:minimum).bottleneck_path(2, 2)
+  path = try square_and_pair(:minimum).bottleneck_path(2, 2)
   expect path.items == [2] and path.links.is_empty() and path.worst is none
 }
 
-expect sample(:minimum).bottleneck_path(2, 5) is none
+expect square_and_pair(:minimum).bottleneck_path(2, 5) is none
 
 test "an item that doesn't exist is refused" {
   item = each(-1, 6)
-  expect sample(:minimum).bottleneck_path(item, 0) fails UnknownItem { item }
-  expect sample(:minimum).bottleneck_path(0, item) fails UnknownItem { item }
-  expect sample(:minimum).bottleneck_path(item, item) fails UnknownItem { item }
+  expect square_and_pair(:minimum).bottleneck_path(item, 0) fails UnknownItem { item }
+  expect square_and_pair(:minimum).bottleneck_path(0, item) fails UnknownItem { item }
+  expect square_and_pair(:minimum).bottleneck_path(item, item) fails UnknownItem { item }
 }
 
 test "if neither end of a path exists, the start is named" {

@@ -1,19 +1,10 @@
 import json
 import random
 import spanning { BadRecord, Edge, Forest, Goal, Record, SavedLink, TooManyEdges }
-import ./model { Cloud, Sketch, answer_alike, blocks_apart, indexes, steps_round }
+import ./helpers { answer_alike, indexes, is_no_larger, ring, sample, steps_round, through_json }
+import ./model { Cloud, Sketch, blocks_apart }
 
-fn sample(goal: Goal) -> Forest<Int> {
-  spanning.of_edges(4, [Edge(0, 1, 4), Edge(1, 2, 6), Edge(0, 2, 7), Edge(2, 3, 3)], goal)
-}
-
-fn ring() -> Forest<Int> { spanning.of_distances([0, 3, 1, 2], steps_round) }
-
-fn through_json(forest: Forest<Int>) -> Forest<Int> {
-  spanning.restore(json.decode<Record<Int>>(json.encode(forest.save())))
-}
-
-fn is_no_larger(a: Int, b: Int) -> Bool { a.abs() <= b.abs() }
+fn reloaded(forest: Forest<Int>) -> Forest<Int> { spanning.restore(through_json(forest)) }
 
 // Users have files like these, so later versions have to read them.
 test "a record is written as plain JSON" {
@@ -33,7 +24,7 @@ test "a record is written as plain JSON" {
 
 test "a restored forest takes more edges, with its own goal" {
   more = [Edge(3, 4, 5), Edge(1, 4, 2), Edge(0, 1, 4)]
-  var least = through_json(sample(:minimum)), most = through_json(sample(:maximum))
+  var least = reloaded(sample(:minimum)), most = reloaded(sample(:maximum))
   least.add_edges(2, more)
   expect indexes(least) == [5, 3, 0, 4] and least.item_count == 6 and least.tree_count() == 2
   path = try least.bottleneck_path(0, 2)
@@ -46,7 +37,7 @@ test "a restored forest takes more edges, with its own goal" {
 }
 
 test "a restored forest of distances takes more items" {
-  var forest = through_json(ring()), calls = 0
+  var forest = reloaded(ring()), calls = 0
   expect forest.add_items([0, 3, 1], steps_round) fails :short_list(3, 4)
   forest.add_items([0, 3, 1, 2, 4], (a, b) => {
     calls += 1
@@ -79,11 +70,11 @@ test "a forest is restored with the caller's own order, whatever its weights" {
 
 test "any mix of growing and saving gives the whole forest" (cloud: Cloud, seed: u32, goal: Goal) {
   var rng = random.new(seed)
-  var forest = through_json(spanning.of_distances(cloud.points[..0], blocks_apart, goal))
+  var forest = reloaded(spanning.of_distances(cloud.points[..0], blocks_apart, goal))
   while forest.item_count < cloud.points.size {
     points = cloud.points.first_items(forest.item_count + rng.below(5))
     forest.add_items(points, blocks_apart)
-    if rng.below(2) == 0 { forest = through_json(forest) }
+    if rng.below(2) == 0 { forest = reloaded(forest) }
     expect answer_alike(forest, spanning.of_distances(points, blocks_apart, goal))
   }
 
@@ -94,7 +85,7 @@ test "any mix of growing and saving gives the whole forest" (cloud: Cloud, seed:
       List.filled_by(rng.below(5), _ => Edge<Int>(rng.below(count), rng.below(count), rng.below(4)))
     forest.add_edges(1, more)
     edges.extend(more)
-    if rng.below(2) == 0 { forest = through_json(forest) }
+    if rng.below(2) == 0 { forest = reloaded(forest) }
     expect answer_alike(forest, spanning.of_edges(count, edges, goal))
   }
 }
@@ -105,7 +96,6 @@ fn changed(forest: Forest<Int>, change: fn(edit Record<Int>)) -> Forest<Int> {
   spanning.restore(record)
 }
 
-// Its links, as index: (a, b, weight), are 3: (2, 3, 3), 0: (0, 1, 4) and 1: (1, 2, 6).
 test "a record of edges that no forest could have given is refused" {
   forest = sample(:minimum)
   expect changed(forest, record => record.links.swap(0, 1)) fails :out_of_order(1)
@@ -138,7 +128,6 @@ test "a damaged link is named by its position, which isn't its index" {
     and "{reason}" == "the link at position 1 ends at an item that doesn't exist"
 }
 
-// Its links are 1: (0, 2, 1), 4: (1, 3, 1) and 5: (2, 3, 1).
 test "so is a record of distances" {
   expect changed(ring(), record => record.links.truncate(2)) fails :unconnected_item
   expect changed(ring(), record => record.item_count = each(5, 1 << 40)) fails :unconnected_item
@@ -174,7 +163,7 @@ test "a forest that has used up its indexes takes no more edges" {
   var forest = changed(sample(:minimum), record => record.source = :edges(Size.largest() - 1))
   expect forest.add_edges(0, [Edge(0, 3, 1), Edge(0, 3, 1)]) fails TooManyEdges {}
   forest.add_edges(0, [Edge(0, 3, 1)])
-  expect indexes(through_json(forest)) == [Size.largest() - 1, 3, 0]
+  expect indexes(reloaded(forest)) == [Size.largest() - 1, 3, 0]
 }
 
 test "a forest with no indexes left says so first, and still takes items and corrections" {
@@ -249,7 +238,7 @@ test "a damaged record is refused exactly when no forest gives it" (
 }
 
 // Only 12 isn't at most itself, so damage can give a weight that can't be ordered.
-fn is_at_most(a: Int, b: Int) -> Bool { a <= b and a != 12 }
+fn refuses_twelve(a: Int, b: Int) -> Bool { a <= b and a != 12 }
 
 // Whether each number in a message is said to be a position or an index, and the record has it.
 fn labels_its_numbers(message: Str, record: Record<Int>) -> Bool {
@@ -273,7 +262,7 @@ test "a refusal says whether a number is a position or an index" (cloud: Cloud, 
   for _ in 0..20 {
     var record = tree.save()
     for _ in 0..1 + rng.below(2) { damage(edit record, edit rng) }
-    _ = spanning.restore_with(record, is_at_most) catch reason {
+    _ = spanning.restore_with(record, refuses_twelve) catch reason {
       expect labels_its_numbers("{reason}", record)
     }
   }
