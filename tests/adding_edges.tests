@@ -72,7 +72,11 @@ test "rounds of edges give what all of them at once would" (seed: u32, goal: Goa
   check_rounds(spanning.of_edges(0, empty.edges, goal), empty, seed, goal)
 }
 
-test "so they do after distances" (cloud: Cloud, seed: u32, goal: Goal) {
+test "rounds of edges after distances give what everything at once would" (
+  cloud: Cloud,
+  seed: u32,
+  goal: Goal,
+) {
   forest = spanning.of_distances(cloud.points, model.blocks_apart, goal)
   check_rounds(forest, cloud.graph(), seed, goal)
 }

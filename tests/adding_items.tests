@@ -26,12 +26,12 @@ test "a shorter list is refused, and the same list changes nothing" {
   expect answer_alike(forest, ring())
 }
 
-test "a forest made from edges is refused, even an empty one" {
+test "a forest made from edges takes no items by distance, even an empty one" {
   var forest = spanning.of_edges(each(0, 2, 5), List<Edge<Int>>())
   expect forest.add_items([1, 9], never_called) fails :made_from_edges
 }
 
-test "so is one that has had edges added, even if they were none" {
+test "a forest that has had edges added takes no items by distance, even if they were none" {
   var forest = spanning.of_distances([1, 9, 2], gap)
   forest.add_edges(0, [Edge(0, 1, 7), Edge(0, 1, 5)].first_items(each(0, 2)))
   expect forest.add_items([1, 9, 2, 4], never_called) fails :made_from_edges
@@ -100,7 +100,10 @@ test "rounds of items give what all of them at once would" (cloud: Cloud, seed: 
   }
 }
 
-test "so they do for distances that follow no pattern" (seed: u32, goal: Goal) {
+test "added items give the whole tree for distances that follow no pattern" (
+  seed: u32,
+  goal: Goal,
+) {
   var rng = random.new(seed)
   items = List.filled_by(rng.below(60), item => item)
   spread = 2 + rng.below(200)
@@ -111,7 +114,7 @@ test "so they do for distances that follow no pattern" (seed: u32, goal: Goal) {
   expect forest.links == spanning.of_distances(items, (a, b) => weights[60 * a + b], goal).links
 }
 
-test "and for every way to give five items two distances" {
+test "added items give the whole tree for every way to give five items two distances" {
   goal = each(Goal.all)
   items = [0, 1, 2, 3, 4]
   for number in 0..1024 {

@@ -77,7 +77,7 @@ test "the tree is the one that sorting the pairs would give" (seed: u32, goal: G
   expect matches_kruskal(item_count, weights, goal)
 }
 
-test "so it is for every way to give five items two distances" {
+test "the tree is the one that sorting would give, for every way to give five items two distances" {
   goal = each(Goal.all)
   for number in 0..1024 {
     expect matches_kruskal(5, List.filled_by(10, at => (number >> at) & 1), goal)

@@ -68,14 +68,14 @@ test "the forest is the one that sorting would give" (sketch: Sketch, goal: Goal
   expect matches_kruskal(sketch.graph(), goal)
 }
 
-test "so it is for every small graph" {
+test "the forest is the one that sorting would give, for every small graph" {
   goal = each(Goal.all)
   for number in 0..model.small_graph_count {
     expect matches_kruskal(model.small_graph(number), goal)
   }
 }
 
-test "so it is for larger graphs, from scattered to crowded" {
+test "the forest is the one that sorting would give, for larger graphs from scattered to crowded" {
   edge_count = each(100, 400, 3000)
   var rng = random.new(1)
   edges = List.filled_by(edge_count, _ => Edge<Int>(rng.below(200), rng.below(200), rng.below(30)))

@@ -39,7 +39,10 @@ test "groups are the graph's parts without its worse edges" (sketch: Sketch, goa
   check_thresholds(graph, spanning.of_edges(graph.item_count, graph.edges, goal), goal)
 }
 
-test "so they are for items with distances" (cloud: Cloud, goal: Goal) {
+test "groups of items with distances are the parts without the worse pairs" (
+  cloud: Cloud,
+  goal: Goal,
+) {
   check_thresholds(
     cloud.graph(),
     spanning.of_distances(cloud.points, model.blocks_apart, goal),
@@ -79,6 +82,9 @@ test "a count gives what merging the closest groups would" (sketch: Sketch, goal
   check_counts(graph, spanning.of_edges(graph.item_count, graph.edges, goal), goal)
 }
 
-test "so it does for items with distances" (cloud: Cloud, goal: Goal) {
+test "a count of items with distances gives what merging the closest groups would" (
+  cloud: Cloud,
+  goal: Goal,
+) {
   check_counts(cloud.graph(), spanning.of_distances(cloud.points, model.blocks_apart, goal), goal)
 }

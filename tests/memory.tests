@@ -15,7 +15,7 @@ test "a distance function takes linear memory" {
   expect bytes <= 300 * item_count
 }
 
-test "so does adding items, however many they are" {
+test "adding items takes linear memory, however many they are" {
   item_count = 2000
   items = List.filled_by(item_count, item => item * 7919 % 1009)
   var forest = spanning.of_distances(items[..each(0, 1, 1000, 1950, 1999)], gap)

@@ -1,3 +1,5 @@
+// How an order of the caller's ranks weights, and what happens if it's strict or isn't total.
+// saved_orders.tests follows one through saving and restoring.
 import random
 import spanning { BadDistance, BadThreshold, Edge, Goal }
 import ./helpers { is_no_larger }

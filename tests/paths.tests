@@ -63,7 +63,7 @@ test "no path in the graph has a better worst edge" (sketch: Sketch, goal: Goal)
   check_paths(graph, spanning.of_edges(graph.item_count, graph.edges, goal), goal)
 }
 
-test "nor has any path among items with distances" (cloud: model.Cloud, goal: Goal) {
+test "no path among items with distances has a better worst edge" (cloud: model.Cloud, goal: Goal) {
   check_paths(cloud.graph(), spanning.of_distances(cloud.points, model.blocks_apart, goal), goal)
 }
 

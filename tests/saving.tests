@@ -128,7 +128,7 @@ test "a damaged link is named by its position, which isn't its index" {
     and "{reason}" == "the link at position 1 ends at an item that doesn't exist"
 }
 
-test "so is a record of distances" {
+test "a record of distances that no forest could have given is refused" {
   expect changed(ring(), record => record.links.truncate(2)) fails :unconnected_item
   expect changed(ring(), record => record.item_count = each(5, 1 << 40)) fails :unconnected_item
   expect changed(ring(), record => record.links[0].index = 0) fails :wrong_pair(0)
@@ -140,7 +140,7 @@ test "so is a record of distances" {
   expect changed(ring(), record => record.links.push(extra)) fails :cycle(3)
 }
 
-test "so is an impossible count" {
+test "a record with an impossible count is refused" {
   count = each(-1, Int.min_value(), Size.largest() + 1, Int.max_value())
   expect changed(ring(), record => record.item_count = count) fails :impossible_count
   expect changed(ring(), record => record.source = :edges(count)) fails :impossible_count
@@ -153,7 +153,7 @@ test "so is an impossible count" {
   expect changed(empty, record => record.source = :edges(1)) fails :impossible_count
 }
 
-test "so is a weight that can't be ordered" {
+test "a record with a weight that can't be ordered is refused" {
   var record = spanning.of_edges(2, [Edge(0, 1, 1.0)]).save()
   record.links[0].weight = 0.0 / 0.0
   expect spanning.restore(record) fails :unordered_weight(0)

@@ -1,3 +1,5 @@
+// An order of the caller's through saving and restoring: when a record asks for it, and that it
+// isn't lost. orders.tests has how one ranks weights.
 import json
 import random
 import spanning { Edge, Forest, Goal, Record }
@@ -14,7 +16,7 @@ test "a forest of edges in an order of my own comes back only with an order" {
   expect spanning.restore(through_json(forest)) fails :missing_order
 }
 
-test "so does a forest of distances" {
+test "a forest of distances in an order of my own comes back only with an order" {
   var tree = spanning.of_distances_with([1, 9, 2], gap, is_no_larger)
   expect spanning.restore(through_json(tree)) fails :missing_order
   tree.add_items([1, 9, 2, 0], gap)
