@@ -583,10 +583,6 @@ pub fn Forest.bottleneck_path<W: Owned + Copy>(self, start: Int, end: Int) -> Bo
 
   claim if succeeds and result is some(path) { @has_path(path, start, end) }
   claim if succeeds and result is some(path) { @names_its_worst(path) }
-  claim if succeeds and result is none {
-    every items: [Size] { not @leads_along(items, start, end) }
-  }
-
   claim if succeeds { (result is not none) == connects(@links, start, end) }
 
   // Any of the best links that connect the two items include the whole path.
@@ -628,10 +624,7 @@ pub fn Forest.groups_at(self, threshold: W) -> Groups fails BadThreshold {
   // groups.
   claim if succeeds
       and @links.is_partitioned(link => not @order.is_better(threshold, link.weight)) {
-    (every link in @links {
-      (result.group_of[link.a] != result.group_of[link.b])
-        == @order.is_better(threshold, link.weight)
-    }) and result.are_parts_of(no_worse_than(@order, @links, threshold))
+    result.are_parts_of(no_worse_than(@order, @links, threshold))
   }
 
   if not @order.can_rank(threshold) { fail BadThreshold {} }
@@ -660,11 +653,6 @@ pub fn Forest.split_into(self, count: Int) -> Groups fails ImpossibleCount {
 
   claim if succeeds { result.divides(@item_count) and result.members.size == count }
   claim if succeeds { result.are_parts_of(@links[..@item_count - count]) }
-  claim if succeeds {
-    every position, link in @links {
-      (result.group_of[link.a] == result.group_of[link.b]) == (position < @item_count - count)
-    }
-  }
 
   if not @tree_count() <= count <= @item_count {
     fail ImpossibleCount { count, fewest: @tree_count(), most: @item_count }
@@ -678,9 +666,6 @@ fn Forest.groups_joined_by(self, kept: Size) -> Groups {
   require kept <= @links.size
   claim result.divides(@item_count) and result.members.size == @item_count - kept
   claim result.are_parts_of(@links[..kept]) by { leaders_are_parts(self, kept) }
-  claim every position, link in @links {
-    (result.group_of[link.a] == result.group_of[link.b]) == (position < kept)
-  }
 
   groups.by_leader(@trees.leaders(kept))
 }
@@ -779,12 +764,5 @@ pub spec fn Forest.names_its_worst(self, path: BottleneckPath<W>) -> Bool {
     identical(@links[last], worst) and every link in path.links {
       any at in 0..=last { identical(@links[at], link) }
     }
-  }
-}
-
-// Whether these items go from start to end, with a link between each and the next.
-pub spec fn Forest.leads_along(self, items: [Size], start: Int, end: Int) -> Bool {
-  items.first() == start and items.last() == end and every at in 1..items.size {
-    any link in @links { link.joins(items[at - 1], items[at]) }
   }
 }

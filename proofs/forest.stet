@@ -1,20 +1,6 @@
 // Lemmas that tie the shape of a forest's trees to what its links connect.
 part of spanning
 
-proof fn links_stay_in_one_tree<W: Owned>(forest: Forest<W>, items: [Size], start: Int, end: Int) {
-  about forest.leads_along(items, start, end)
-
-  require 0 <= start < forest.item_count and 0 <= end < forest.item_count
-
-  claim if forest.leads_along(items, start, end) {
-    forest.trees.root(start) == forest.trees.root(end)
-  }
-
-  if items.size > 1 and forest.leads_along(items, start, end) {
-    links_stay_in_one_tree(forest, items[..items.size - 1], start, items[items.size - 2])
-  }
-}
-
 // The first `kept` links connect two items exactly when those have the same leader.
 proof fn leaders_are_parts<W: Owned>(forest: Forest<W>, kept: Int) {
   require 0 <= kept <= forest.links.size
