@@ -8,7 +8,7 @@
 
 pub module
 
-part proofs/corrections, proofs/forest
+part failures, proofs/corrections, proofs/forest
 
 import ./dense
 import ./groups
@@ -51,19 +51,6 @@ pub type Forest<W: Owned> {
     every position, link in links {
       link.joins(trees.stems[position].item, trees.stems[position].parent)
     }
-
-// Each case holds the index of the first edge that was refused.
-pub type BadEdge = unknown_end(Size) | unordered_weight(Size)
-
-BadEdge is Shown {
-  fn text(self) -> Text {
-    match self {
-      :unknown_end(index) => "edge {index} ends at an item that doesn't exist"
-      :unordered_weight(index) =>
-        "the weight of edge {index} can't be ordered, since it isn't at most itself"
-    }
-  }
-}
 
 // Finds the best forest over the items 0..item_count. The edges may include loops, and several
 // between the same two items.
@@ -215,13 +202,6 @@ fn assemble<W: Owned + Copy>(
   }
 }
 
-// An index is a Size. In practice, only a record with a false count of edges can use them all up.
-pub data TooManyEdges {}
-
-TooManyEdges is Shown {
-  fn text(self) -> Text { "there are no indexes left for more edges" }
-}
-
 // Adds some items, which are numbered on from the old ones, and some edges between any items. The
 // forest becomes what of_edges would give for all of its earlier edges, or its pairs, followed by
 // these. From then on it counts as made from edges. If this fails, the forest is unchanged.
@@ -294,19 +274,6 @@ pub fn Forest.add_edges<W: Owned + Copy>(edit self, new_item_count: Size, edges:
   }
 }
 
-// Why add_items refused. `short_list` holds the size of the list, and the forest's number of items.
-pub type CantAddItems = made_from_edges | short_list(size: Size, item_count: Size)
-
-CantAddItems is Shown {
-  fn text(self) -> Text {
-    match self {
-      :made_from_edges => "items can't be added by distance to a forest that was made from edges"
-      :short_list(size, item_count) =>
-        "the list has only {size} of the forest's {item_count.with_noun("item", "items")}"
-    }
-  }
-}
-
 // Adds items to a forest that was made from distances, which becomes what of_distances would give
 // for the longer list. `items` is that whole list, with the old items first and unchanged, and
 // `distance` is the same function as before. It's called once for each pair that has a new item,
@@ -370,21 +337,6 @@ pub fn Forest.add_items<W: Owned + Copy, T, E>(
   candidates = dense.candidates(@links, @item_count, items, distance, @order)
   branches = sparse.regrow(items.size, candidates, @order)
   self = assemble(items.size, branches, @order, :distances, @has_own_order)
-}
-
-// Why correct_weight refused. Each case holds the index that it was given.
-pub type BadCorrection = unknown_link(Int) | unordered_weight(Size) | might_be_beaten(Size)
-
-BadCorrection is Shown {
-  fn text(self) -> Text {
-    match self {
-      :unknown_link(index) => "no link has the index {index}"
-      :unordered_weight(index) =>
-        "the new weight of link {index} can't be ordered, since it isn't at most itself"
-      :might_be_beaten(index) =>
-        "link {index} can't take that worse weight, since an edge that wasn't kept might beat it"
-    }
-  }
 }
 
 // Gives a new weight to the link that has this index among the edges or pairs. The forest becomes
@@ -565,12 +517,6 @@ pub data BottleneckPath<W: Owned> {
   worst: Link<W>?,
 }
 
-pub data UnknownItem { item: Int }
-
-UnknownItem is Shown {
-  fn text(self) -> Text { "item {@item} doesn't exist" }
-}
-
 // Returns a path whose worst edge is as good as that of any path in the original graph, or none if
 // the items aren't connected. It takes time in proportion to the path's length, or constant time if
 // there's none.
@@ -606,14 +552,6 @@ pub fn Forest.bottleneck_path<W: Owned + Copy>(self, start: Int, end: Int) -> Bo
   }
 }
 
-pub data BadThreshold {}
-
-BadThreshold is Shown {
-  fn text(self) -> Text {
-    "the threshold can't be ordered, since it isn't at most itself"
-  }
-}
-
 // Returns the connected parts of the original graph once every edge that's worse than the threshold
 // is removed. One that ties with it stays. This takes linear time.
 pub fn Forest.groups_at(self, threshold: W) -> Groups fails BadThreshold {
@@ -631,16 +569,6 @@ pub fn Forest.groups_at(self, threshold: W) -> Groups fails BadThreshold {
   kept = @links.partition_point(link => not @order.is_better(threshold, link.weight))
   proof good_links_end_at(self, threshold, kept)
   @groups_joined_by(kept)
-}
-
-// The counts that are possible are `fewest..=most`, from one group for each tree to one for each
-// item.
-pub data ImpossibleCount { count: Int, fewest: Size, most: Size }
-
-ImpossibleCount is Shown {
-  fn text(self) -> Text {
-    "the number of groups can't be {@count}, only from {@fewest} to {@most}"
-  }
 }
 
 // Returns exactly `count` groups, by cutting the forest's worst links. Of those that tie, the later
