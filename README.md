@@ -175,7 +175,7 @@ fn main() {
 - **Groups** take linear time. **A path** takes time in proportion to its length, or constant time if there's none.
 
 ## What's proved
-Here "the graph" is all the edges that you've given so far, with any corrected weights. A distance function counts as one edge for each pair of items, in the order given under "Ties". proved.stet and spanning.stet state these rules, and meaning.stet defines their words. The limits under "Where the proofs stop" apply to them all.
+Here "the graph" is all the edges that you've given so far, with any corrected weights. A distance function counts as one edge for each pair of items, in the order given under "Ties". proved.stet and spanning.stet state these rules, and meaning.stet and forest_meaning.stet define their words. The limits under "Where the proofs stop" apply to them all.
 
 **The forest**
 - Its links are edges of the graph, with the right ends, weights and indexes. They connect everything that the graph does, and `tree_count()` is the graph's number of parts. That they have no cycle is checked on every call that makes or changes a forest.

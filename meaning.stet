@@ -1,5 +1,6 @@
-// The words in which the package's claims are written. None of this is compiled, and each is meant
-// to be plainly right, since a claim says no more than its words do.
+// The words in which the package's claims speak of graphs and orders. Those for a Forest are in
+// forest_meaning.stet. None of this is compiled, and each is meant to be plainly right, since a
+// claim says no more than its words do.
 //
 // A graph is a list of Links, so that each edge carries the index that breaks its ties.
 import ./links { Edge, Link, Order }
