@@ -8,7 +8,8 @@
 
 pub module
 
-part failures, forest_meaning, proofs/corrections, proofs/forest
+part failures, forest_meaning
+part proofs/additions, proofs/corrections, proofs/forest, proofs/restoring
 
 import ./dense
 import ./groups

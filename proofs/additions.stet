@@ -1,0 +1,39 @@
+// Why adding edges never needs one that the forest dropped.
+part of spanning
+
+proof fn next_index_counts_edges<W: Owned>(forest: Forest<W>, graph: [Link<W>]) {
+  require forest.is_best_for(graph)
+  claim forest.next_index() == graph.size
+
+  if forest.is_from_distances() { pairs.pairs_are_counted(graph, forest.item_count) }
+}
+
+proof fn links_and_edges_stand_for_all<W: Owned>(
+  forest: Forest<W>,
+  earlier: [Link<W>],
+  edges: [Edge<W>],
+  candidates: [Link<W>],
+  graph: [Link<W>],
+  item_count: Int,
+) {
+  spec kept = forest.links.size
+
+  require forest.is_best_for(earlier),
+    continues(graph, earlier, edges),
+    item_count >= forest.item_count
+  require candidates.size >= kept, identical(candidates[..kept], forest.links)
+  require are_numbered_from(forest.next_index(), candidates[kept..], edges)
+  require every edge in edges {
+    edge.a < item_count and edge.b < item_count and forest.order.can_rank(edge.weight)
+  }
+
+  claim is_total(forest.order) and can_stand_for(forest.order, candidates, graph)
+  claim graph.size == forest.next_index() + edges.size
+  claim every at, edge in graph {
+    edge.index == at and edge.a < item_count and edge.b < item_count
+  }
+
+  next_index_counts_edges(forest, earlier)
+  added = candidates[kept..]
+  regrowth.links_stand_for_their_graph(forest.order, forest.links, earlier, added)
+}

@@ -1,0 +1,50 @@
+// Why a forest's own record is accepted, and gives that forest back.
+part of spanning
+
+proof fn real_records_are_well_formed<W: Owned>(
+  forest: Forest<W>,
+  graph: [Link<W>],
+  record: Record<W>,
+) {
+  require forest.is_best_for(graph), forest.is_saved_as(record)
+  claim is_well_formed(record, forest.order)
+
+  regrowth.best_links_differ(forest.order, forest.links, graph)
+  next_index_counts_edges(forest, graph)
+  prove if graph.size > 0 { graph[0].a < forest.item_count }
+  if forest.is_from_distances() {
+    prove every link in forest.links {
+      link.a < link.b and link.index == pairs.pair_number(forest.item_count, link.a, link.b)
+    } by {
+      pairs.pairs_are_numbered(graph, forest.item_count, link.index)
+    }
+
+    pairs_make_one_tree(forest, graph)
+  }
+}
+
+proof fn pairs_make_one_tree<W: Owned>(forest: Forest<W>, graph: [Link<W>]) {
+  require forest.is_best_for(graph), forest.is_from_distances()
+  claim forest.links.size >= forest.item_count - 1
+
+  prove every item in 1..forest.item_count { part_of(forest.links, item) != item } by {
+    prove has_pair(graph, 0, item)
+    if graph.first_where(edge => edge.a == 0 and edge.b == item) is some(edge) {
+      parts.more_links_connect_more(up_to(forest.order, forest.links, edge), forest.links)
+    }
+  }
+
+  parts.forests_count_parts(forest.links, forest.item_count)
+}
+
+proof fn same_links_are_as_good<W: Owned>(forest: Forest<W>, other: Forest<W>, graph: [Link<W>]) {
+  require other.is_best_for(graph), identical(forest.links, other.links)
+  require forest.item_count == other.item_count, forest.source == other.source
+  require identical(forest.order, other.order)
+  claim forest.is_best_for(graph)
+
+  prove every edge in graph { covers(forest.order, forest.links, edge) } by {
+    theirs = up_to(other.order, other.links, edge)
+    parts.more_links_connect_more(theirs, up_to(forest.order, forest.links, edge))
+  }
+}
