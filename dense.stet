@@ -9,11 +9,11 @@ import ./meaning {
   are_among, are_best, can_measure, can_measure_all, can_measure_from, can_rank_all, can_stand_for,
   connects, covers, has_pair, is_measured, is_total, is_unordered, lists_pairs, up_to,
 }
-import ./proofs/growth { crosses, is_on_track }
+import ./proofs/prim { crosses, is_on_track }
 import ./proofs/pairs { pair_number }
 import ./proofs/parts
 import ./proofs/ranking
-import ./proofs/regrowth
+import ./proofs/rebuilding
 import ./trees { Branch }
 
 // The distance between these two items can't be ordered.
@@ -37,7 +37,7 @@ type Batch { start: Size, end: Size, first_new: Size } where start <= first_new
 fn Batch.measures(self, a: Size, b: Size) -> Bool { a < @end and b >= @first_new }
 
 // Returns the tree's branches, best first.
-pub fn grow<T, W: Owned + Copy, E>(
+pub fn best_tree<T, W: Owned + Copy, E>(
   items: [T],
   distance: fn(T, T) -> W fails E,
   order: Order<W>,
@@ -59,7 +59,7 @@ pub fn grow<T, W: Owned + Copy, E>(
   offers = first_offers(items, 0, 1, items.size, distance, order)
   prove every item in 1..items.size { offers[item - 1].item == item }
   prove are_first_offers(offers, everything, items, distance, order)
-  var branches = choose(everything, offers, items, distance, order)
+  var branches = run_prim(everything, offers, items, distance, order)
   spec chosen = branches
   proof if is_total(order) { branches_can_be_sorted(order, chosen) }
   branches.sort_with((x, y) => order.precedes(x.link, y.link))
@@ -159,7 +159,7 @@ fn best_of_batches<T, W: Owned + Copy, E>(
     var offers = first_offers(items, first_new, batch.start, old_end, distance, order)
     proof offers_are_ready(offers, new_offers, batch, items, distance, order)
     offers.extend(new_offers)
-    branches = choose(batch, offers, items, distance, order)
+    branches = run_prim(batch, offers, items, distance, order)
 
     // Every batch starts with new_offers, but only the first has those pairs as its own.
     spec before = links
@@ -212,9 +212,9 @@ fn first_offers<T, W: Owned, E>(
   offers
 }
 
-// Grows a batch's tree, given the links from its root to its other items. Returns its branches in
-// the order that they grew. proofs/growth.stet says why they're the best.
-fn choose<T, W: Owned + Copy, E>(
+// Finds a batch's tree, given the links from its root to its other items. Returns its branches in
+// the order that they were chosen. proofs/prim.stet says why they're the best.
+fn run_prim<T, W: Owned + Copy, E>(
   batch: Batch,
   take offers: List<Offer<W>>,
   items: [T],

@@ -8,7 +8,7 @@ import ./meaning {
 }
 import ./proofs/parts
 import ./proofs/ranking
-import ./proofs/regrowth
+import ./proofs/rebuilding
 import ./proofs/ties
 import ./proofs/totals { cost, count_within }
 import ./spanning { BadRecord, Forest, Record }
@@ -230,8 +230,14 @@ pub proof fn only_one_forest_is_best<W: Owned>(
   require identical(forest.ordering(), other.ordering())
   claim identical(forest.links, other.links)
 
-  regrowth.best_links_agree(forest.ordering(), forest.links, other.links, graph, forest.links.size)
-  regrowth.best_links_agree(forest.ordering(), other.links, forest.links, graph, other.links.size)
+  rebuilding.best_links_agree(
+    forest.ordering(),
+    forest.links,
+    other.links,
+    graph,
+    forest.links.size,
+  )
+  rebuilding.best_links_agree(forest.ordering(), other.links, forest.links, graph, other.links.size)
 }
 
 // Rule 8, for one round of edges. This makes the real calls, so it shows that their claims fit

@@ -22,7 +22,7 @@ import ./meaning {
 import ./proofs/pairs
 import ./proofs/parts
 import ./proofs/ranking
-import ./proofs/regrowth
+import ./proofs/rebuilding
 import ./records { are_saved_as, is_well_formed }
 import ./sparse
 import ./trees { Branch, Trees }
@@ -111,7 +111,7 @@ pub fn of_edges_with<W: Owned + Copy>(
 
   order = Order { is_at_most, goal }
   check_edges(item_count, 0, edges, order)
-  branches = sparse.grow(item_count, edges, order)
+  branches = sparse.best_of_edges(item_count, edges, order)
   assemble(item_count, branches, order, :edges(edges.size), has_own_order: true)
 }
 
@@ -170,7 +170,13 @@ pub fn of_distances_with<T, W: Owned + Copy, E>(
   }
 
   order = Order { is_at_most, goal }
-  assemble(items.size, dense.grow(items, distance, order), order, :distances, has_own_order: true)
+  assemble(
+    items.size,
+    dense.best_tree(items, distance, order),
+    order,
+    :distances,
+    has_own_order: true,
+  )
 }
 
 fn in_natural_order<W: Ordered>(a: W, b: W) -> Bool { a <= b }
@@ -262,7 +268,7 @@ pub fn Forest.add_edges<W: Owned + Copy>(edit self, new_item_count: Size, edges:
   }
 
   spec all = candidates
-  branches = sparse.regrow(item_count, candidates, @order)
+  branches = sparse.best_of_links(item_count, candidates, @order)
   self = assemble(item_count, branches, @order, :edges(first_index + edges.size), @has_own_order)
   prove every earlier: [Link<W>] {
     every graph: [Link<W>] {
@@ -336,7 +342,7 @@ pub fn Forest.add_items<W: Owned + Copy, T, E>(
   }
 
   candidates = dense.candidates(@links, @item_count, items, distance, @order)
-  branches = sparse.regrow(items.size, candidates, @order)
+  branches = sparse.best_of_links(items.size, candidates, @order)
   self = assemble(items.size, branches, @order, :distances, @has_own_order)
 }
 
@@ -393,7 +399,7 @@ pub fn Forest.correct_weight<W: Owned + Copy>(edit self, index: Int, take weight
   var candidates = copy @links
   candidates[position] = corrected
   spec all = candidates
-  branches = sparse.regrow(@item_count, candidates, @order)
+  branches = sparse.best_of_links(@item_count, candidates, @order)
   source = Source.edges(@source.edge_count(@item_count))
   self = assemble(@item_count, branches, @order, source, @has_own_order)
   prove every earlier: [Link<W>] {
@@ -477,7 +483,7 @@ pub fn restore_with<W: Owned + Copy>(
 
   saved = records.checked_links(record, order)
   spec ordering = order
-  branches = sparse.grow_ranked(record.item_count, saved, order)
+  branches = sparse.best_of_ranked(record.item_count, saved, order)
   forest = assemble(record.item_count, branches, order, record.source, has_own_order: true)
   proof forest_has_no_cycle(forest)
   proof parts.links_connect_their_ends(saved)
@@ -491,7 +497,7 @@ pub fn restore_with<W: Owned + Copy>(
   } by {
     prove identical(original.links, saved)
     prove can_rank_all(ordering, saved)
-    regrowth.forests_keep_every_link(ordering, forest.links, saved)
+    rebuilding.forests_keep_every_link(ordering, forest.links, saved)
     same_links_are_as_good(forest, original, graph)
   }
 

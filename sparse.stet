@@ -7,9 +7,9 @@ import ./links { Edge, Link, Order }
 import ./meaning {
   are_among, are_best, can_rank_all, can_stand_for, covers, is_ascending, is_total, numbered,
 }
-import ./proofs/growth { crosses, is_on_track }
+import ./proofs/prim { crosses, is_on_track }
 import ./proofs/ranking
-import ./proofs/regrowth
+import ./proofs/rebuilding
 import ./rank_set { RankSet }
 import ./trees { Branch }
 
@@ -17,7 +17,7 @@ import ./trees { Branch }
 type Choice { rank: Size, item: Size, turn: Size }
 
 // Returns the forest's branches, best first.
-pub fn grow<W: Owned + Copy>(
+pub fn best_of_edges<W: Owned + Copy>(
   item_count: Size,
   edges: [Edge<W>],
   order: Order<W>,
@@ -29,11 +29,11 @@ pub fn grow<W: Owned + Copy>(
 
   claim terminates
 
-  grow_ranked(item_count, rank_edges(edges, order), order)
+  best_of_ranked(item_count, rank_edges(edges, order), order)
 }
 
-// Like grow, for edges that already have their indexes, and may be in any order.
-pub fn regrow<W: Owned + Copy>(
+// Like best_of_edges, for edges that already have their indexes, and may be in any order.
+pub fn best_of_links<W: Owned + Copy>(
   item_count: Size,
   take candidates: List<Link<W>>,
   order: Order<W>,
@@ -49,24 +49,24 @@ pub fn regrow<W: Owned + Copy>(
   claim terminates
 
   candidates.sort_with((x, y) => order.precedes(x, y))
-  branches = grow_ranked(item_count, candidates, order)
+  branches = best_of_ranked(item_count, candidates, order)
   spec links = branches.map(branch => branch.link)
   prove every graph: [Link<W>] {
     if is_total(order) and can_stand_for(order, given, graph) { are_best(order, links, graph) }
   } by {
     prove can_rank_all(order, given)
-    regrowth.links_can_be_sorted(order, given)
-    regrowth.sorted_links_ascend(order, candidates, given)
+    rebuilding.links_can_be_sorted(order, given)
+    rebuilding.sorted_links_ascend(order, candidates, given)
     prove are_among(candidates, given) and are_among(given, candidates)
     prove are_best(order, links, given)
-    regrowth.best_candidates_are_best(order, links, given, graph)
+    rebuilding.best_candidates_are_best(order, links, given, graph)
   }
 
   branches
 }
 
-// Like grow, for edges that already have their indexes, and are best first.
-pub fn grow_ranked<W: Owned + Copy>(
+// Like best_of_edges, for edges that already have their indexes, and are best first.
+pub fn best_of_ranked<W: Owned + Copy>(
   item_count: Size,
   ranked: [Link<W>],
   order: Order<W>,
@@ -76,7 +76,7 @@ pub fn grow_ranked<W: Owned + Copy>(
   claim if is_ranked { are_best(order, result.map(branch => branch.link), ranked) }
   claim terminates
 
-  var choices = choose(item_count, ranked, proof_only(order))
+  var choices = run_prim(item_count, ranked, proof_only(order))
   spec chosen = links_of(choices, ranked)
   choices.sort_by_int(choice => choice.rank)
   branches = choices.map(Choice { rank, item, turn } => Branch { item, turn, link: ranked[rank] })
@@ -130,9 +130,9 @@ spec fn links_of<W: Owned>(choices: [Choice], ranked: [Link<W>]) -> [Link<W>] {
   links_of(choices[..choices.size - 1], ranked) + [ranked[last.rank]]
 }
 
-// Runs Prim's algorithm from each item that hasn't yet joined a tree. proofs/growth.stet says
+// Runs Prim's algorithm from each item that hasn't yet joined a tree. proofs/prim.stet says
 // why its choices are the best.
-fn choose<W: Owned>(
+fn run_prim<W: Owned>(
   item_count: Size,
   ranked: [Link<W>],
   order: ProofOnly<Order<W>>,
@@ -223,7 +223,7 @@ fn choose<W: Owned>(
             edge,
           )
         } by {
-          growth.stays_on_track(order, chosen, has_joined, newest, ranked[best], edge)
+          prim.stays_on_track(order, chosen, has_joined, newest, ranked[best], edge)
         }
       }
 

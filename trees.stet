@@ -14,7 +14,7 @@ pub type Trees {
   pub readonly stems: List<Stem>,
   // For each item, the position of its stem. A root has none.
   pub readonly positions: List<Size?>,
-  // For each turn, the position of the stem that grew then.
+  // For each turn, the position of the stem that was chosen then.
   arrivals: List<Size>,
   // For each item, the root of its tree.
   roots: List<Size>,

@@ -35,5 +35,5 @@ proof fn links_and_edges_stand_for_all<W: Owned>(
 
   next_index_counts_edges(forest, earlier)
   added = candidates[kept..]
-  regrowth.links_stand_for_their_graph(forest.order, forest.links, earlier, added)
+  rebuilding.links_stand_for_their_graph(forest.order, forest.links, earlier, added)
 }

@@ -107,7 +107,7 @@ proof fn batch_adds_its_pairs<T, W: Owned, E>(
   if is_total(order) {
     prove every link in chosen { covers(order, more, link) } by {
       if link.a < batch.end {
-        regrowth.links_cover_themselves(order, more, link)
+        rebuilding.links_cover_themselves(order, more, link)
       } else {
         ranking.more_links_cover_more(order, links, more, link)
       }
@@ -121,7 +121,7 @@ proof fn batch_adds_its_pairs<T, W: Owned, E>(
       }
     } by {
       if edge.a < batch.end {
-        regrowth.covering_passes_on(order, more, chosen, edge)
+        rebuilding.covering_passes_on(order, more, chosen, edge)
       } else {
         ranking.more_links_cover_more(order, links, more, edge)
       }
@@ -197,7 +197,7 @@ proof fn old_pairs_are_covered<T, W: Owned, E>(
 
   if earlier.first_where(was => was.a == edge.a and was.b == edge.b) is some(was) {
     // Both lists put the old pairs in dictionary order, so their ties go the same way.
-    regrowth.best_links_differ(order, links, earlier)
+    rebuilding.best_links_differ(order, links, earlier)
     prove every at, link in kept { (edge.index < link.index) == (was.index < links[at].index) } by {
       pairs.pairs_keep_their_order(graph, items.size, edge.index, link.index)
       pairs.pairs_keep_their_order(earlier, first_new, was.index, links[at].index)
@@ -224,7 +224,7 @@ proof fn candidates_stand_for_all_pairs<T, W: Owned, E>(
   claim can_stand_for(order, kept + added, graph)
 
   all = kept + added
-  regrowth.best_links_differ(order, links, earlier)
+  rebuilding.best_links_differ(order, links, earlier)
   prove every link in all {
     link.index < graph.size and identical(graph[link.index], link)
   } by {

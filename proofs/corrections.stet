@@ -19,11 +19,11 @@ proof fn corrected_links_stand_for_all<W: Owned>(
   }
 
   next_index_counts_edges(forest, earlier)
-  regrowth.best_links_differ(forest.order, forest.links, earlier)
+  rebuilding.best_links_differ(forest.order, forest.links, earlier)
 
   prove every at, edge in graph { covers(forest.order, candidates, edge) } by {
     if at == corrected.index {
-      regrowth.links_cover_themselves(forest.order, candidates, edge)
+      rebuilding.links_cover_themselves(forest.order, candidates, edge)
     } else {
       other_edges_stay_covered(forest, earlier, position, corrected, candidates, at)
     }
@@ -65,7 +65,7 @@ proof fn other_edges_stay_covered<W: Owned>(
   edge = earlier[at]
   had = up_to(order, forest.links, edge)
   has = up_to(order, candidates, edge)
-  regrowth.best_links_differ(order, forest.links, earlier)
+  rebuilding.best_links_differ(order, forest.links, earlier)
   parts.links_connect_their_ends(has)
   prove every other, kept in forest.links {
     if other != position and not order.precedes(edge, kept) { connects(has, kept.a, kept.b) }

@@ -283,8 +283,8 @@ proof fn best_offer_stays_on_track<T, W: Owned, E>(
     } by {
       prove is_on_track(order, chosen, has_joined, newest, edge)
       best_offer_is_best_link(next.link, edge, offers, has_joined, batch, items, distance, order)
-      growth.stays_on_track(order, chosen, has_joined, newest, next.link, edge)
-      growth.joining_keeps_on_track(order, chosen + [next.link], has_joined, next.item, edge)
+      prim.stays_on_track(order, chosen, has_joined, newest, next.link, edge)
+      prim.joining_keeps_on_track(order, chosen + [next.link], has_joined, next.item, edge)
     }
 
     prove identical((branches + [next]).map(branch => branch.link), chosen + [next.link])

@@ -9,7 +9,7 @@ proof fn real_records_are_well_formed<W: Owned>(
   require forest.is_best_for(graph), forest.is_saved_as(record)
   claim is_well_formed(record, forest.order)
 
-  regrowth.best_links_differ(forest.order, forest.links, graph)
+  rebuilding.best_links_differ(forest.order, forest.links, graph)
   next_index_counts_edges(forest, graph)
   prove if graph.size > 0 { graph[0].a < forest.item_count }
   if forest.is_from_distances() {

@@ -1,4 +1,4 @@
-// Why a forest can grow from its links alone, without the edges that it dropped.
+// Why a forest can be rebuilt from its links alone, without the edges that it dropped.
 import ../links { Edge, Link, Order }
 import ../meaning {
   are_among, are_best, are_numbered_from, can_rank_all, can_stand_for, connects, continues, covers,
