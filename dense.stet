@@ -9,9 +9,9 @@ import ./meaning {
   are_among, are_best, can_measure, can_measure_all, can_measure_from, can_rank_all, can_stand_for,
   connects, covers, has_pair, is_measured, is_total, is_unordered, lists_pairs, up_to,
 }
-import ./proofs/prim { crosses, is_on_track }
-import ./proofs/pairs { pair_number }
+import ./pairs { pair_number }
 import ./proofs/parts
+import ./proofs/prim { crosses, is_on_track }
 import ./proofs/ranking
 import ./proofs/rebuilding
 import ./trees { Branch }
@@ -101,7 +101,7 @@ pub fn candidates<T, W: Owned + Copy, E>(
     }
   }
 
-  kept = old_links.map(link => Link { ..link, index: pair_index(items.size, link.a, link.b) })
+  kept = old_links.map(link => Link { ..link, index: pairs.index(items.size, link.a, link.b) })
   added = best_of_batches(first_new, items, distance, order)
   prove are_renumbered(kept, old_links, items.size)
   prove every earlier: [Link<W>] {
@@ -352,13 +352,5 @@ inline fn measure<T, W: Owned, E>(
 
   weight = distance(items[a], items[b])
   if not order.can_rank(weight) { fail BadDistance { a, b } }
-  Link { index: pair_index(items.size, a, b), a, b, weight }
-}
-
-// Where (a, b) comes among the pairs (0, 1), (0, 2), …, (1, 2), (1, 3) and so on.
-pub fn pair_index(item_count: Size, a: Size, b: Size) -> Size {
-  require a < b < item_count
-  claim result == pair_number(item_count, a, b) by { pairs.pairs_before_is(item_count, a) }
-
-  a * (2 * item_count - a - 1) / 2 + (b - a - 1)
+  Link { index: pairs.index(items.size, a, b), a, b, weight }
 }

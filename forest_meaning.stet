@@ -56,7 +56,7 @@ internal spec fn Forest.could_give(
 pub spec fn Forest.next_index(self) -> Int {
   match @source {
     :edges(count) => count
-    :distances => @item_count * (@item_count - 1) / 2
+    :distances => pairs.number_of_pairs(@item_count)
   }
 }
 

@@ -1,8 +1,7 @@
 // The plain record that a forest is saved as, and the checks on one that comes back.
 import json { Json }
-import ./dense
 import ./links { Goal, Link, Order }
-import ./proofs/pairs { pair_number }
+import ./pairs { number_of_pairs, pair_number }
 
 // Its numbers are Ints, as an Edge's are, so that a bad one is refused with a reason.
 pub data Record<W: Owned> {
@@ -63,7 +62,7 @@ BadRecord is Shown {
 internal fn Source.edge_count(self, item_count: Size) -> Size {
   match self {
     :edges(count) => count
-    :distances => item_count * (item_count - 1) / 2
+    :distances => pairs.count(item_count)
   }
 }
 
@@ -90,7 +89,7 @@ pub fn checked_links<W: Owned + Copy>(record: Record<W>, order: Order<W>) -> Lis
     if not (0 <= a < item_count and 0 <= b < item_count) { fail :unknown_end(position) }
     if not order.can_rank(weight) { fail :unordered_weight(position) }
     if not 0 <= index < edge_count { fail :index_out_of_range(position) }
-    if record.source is :distances and not (a < b and index == dense.pair_index(item_count, a, b)) {
+    if record.source is :distances and not (a < b and index == pairs.index(item_count, a, b)) {
       fail :wrong_pair(position)
     }
 
@@ -165,7 +164,7 @@ spec fn fits<W: Owned>(link: SavedLink<W>, record: Record<W>, order: Order<W>) -
       :edges(edge_count) => 0 <= link.index < edge_count
       :distances => link.a < link.b
         and link.index == pair_number(count, link.a, link.b)
-        and 0 <= link.index < count * (count - 1) / 2
+        and 0 <= link.index < number_of_pairs(count)
     }
 }
 

@@ -19,7 +19,7 @@ import ./meaning {
   can_stand_for, connects, continues, corrects, covers, has_no_cycle, has_pair, has_pairs_in_order,
   is_total, is_unordered, lists_pairs, no_worse_than, numbered, part_of, spans, up_to,
 }
-import ./proofs/pairs
+import ./pairs
 import ./proofs/parts
 import ./proofs/ranking
 import ./proofs/rebuilding

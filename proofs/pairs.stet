@@ -1,17 +1,7 @@
 // Why a formula gives each pair's place in the list of pairs.
-import ../links { Link }
-import ../meaning { has_pair, has_pairs_in_order }
+part of pairs
 
-// How many pairs have a first item below `a`.
-pub spec fn pairs_before(item_count: Int, a: Int) -> Int {
-  if a <= 0 { 0 } else { pairs_before(item_count, a - 1) + item_count - a }
-}
-
-pub spec fn pair_number(item_count: Int, a: Int, b: Int) -> Int {
-  pairs_before(item_count, a) + (b - a - 1)
-}
-
-pub proof fn pairs_before_is(item_count: Int, a: Int) {
+proof fn pairs_before_is(item_count: Int, a: Int) {
   require a >= 0
   claim 2 * pairs_before(item_count, a) == a * (2 * item_count - a - 1)
 
@@ -40,7 +30,7 @@ pub proof fn pairs_are_numbered<W: Owned>(graph: [Link<W>], item_count: Int, at:
 pub proof fn pairs_are_counted<W: Owned>(graph: [Link<W>], item_count: Int) {
   require item_count >= 0, has_pairs_in_order(graph, item_count)
   require every edge in graph { edge.a < edge.b < item_count }
-  claim 2 * graph.size == item_count * (item_count - 1)
+  claim graph.size == number_of_pairs(item_count)
 
   if item_count >= 2 {
     pairs_are_numbered(graph, item_count, graph.size - 1)
