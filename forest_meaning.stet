@@ -5,8 +5,9 @@ part of spanning
 // How the forest compares weights.
 internal spec fn Forest.ordering(self) -> Order<W> { @order }
 
-// Whether the forest compares weights by their own `<=`.
-pub spec fn Forest.is_natural<W: Ordered + Owned>(self, goal: Goal) -> Bool {
+// Whether the forest has this goal, and compares weights just as `<=` does. That can be so even if
+// it has an order of the caller's.
+pub spec fn Forest.ranks_by_value<W: Ordered + Owned>(self, goal: Goal) -> Bool {
   @order.goal == goal and every x: W {
     every y: W { @order.is_at_most(x, y) == (x <= y) }
   }
@@ -31,13 +32,13 @@ pub spec fn Forest.is_best_for(self, graph: [Link<W>]) -> Bool {
 
 pub spec fn Forest.is_from_distances(self) -> Bool { @source is :distances }
 
-// Whether the forest's record can only be restored with an order.
-pub spec fn Forest.needs_its_order(self) -> Bool { @has_own_order }
+// Whether the caller gave the forest's order, when it was made or last restored.
+pub spec fn Forest.has_own_order(self) -> Bool { @order.is_own }
 
 pub spec fn Forest.is_saved_as(self, record: Record<W>) -> Bool {
   record.item_count == @item_count
     and record.goal == @order.goal
-    and record.has_own_order == @has_own_order
+    and record.has_own_order == @order.is_own
     and record.source == @source
     and are_saved_as(@links, record.links)
 }
@@ -49,7 +50,7 @@ internal spec fn Forest.could_give(
   graph: [Link<W>],
   order: Order<W>,
 ) -> Bool {
-  identical(@order, order) and @is_best_for(graph) and @is_saved_as(record)
+  rank_alike(@order, order) and @is_best_for(graph) and @is_saved_as(record)
 }
 
 // The index that the next edge would get.

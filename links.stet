@@ -28,7 +28,19 @@ pub spec fn Link.is_from(self, edges: [Edge<W>]) -> Bool {
 pub type Goal = minimum | maximum
 
 // How a forest compares weights. `is_at_most` is a total order, as `<=` is.
-pub data Order<W: Owned> { is_at_most: fn(W, W) -> Bool, goal: Goal }
+pub data Order<W: Owned> {
+  is_at_most: fn(W, W) -> Bool,
+  goal: Goal,
+  // Whether the caller gave `is_at_most`, and so has to give it again to restore the forest.
+  is_own: Bool,
+}
+
+// The weights' own `<=`.
+pub fn natural_order<W: Ordered + Owned>(goal: Goal) -> Order<W> {
+  Order { is_at_most: in_natural_order, goal, is_own: false }
+}
+
+fn in_natural_order<W: Ordered>(a: W, b: W) -> Bool { a <= b }
 
 pub fn Order.is_better(self, weight: W, other: W) -> Bool {
   match @goal {

@@ -116,6 +116,11 @@ pub spec fn is_total_on<W: Owned>(order: Order<W>, x: W, y: W, z: W) -> Bool {
   }
 }
 
+// Whether two orders are the same, but perhaps for who gave them.
+pub spec fn rank_alike<W: Owned>(order: Order<W>, other: Order<W>) -> Bool {
+  identical(order.is_at_most, other.is_at_most) and order.goal == other.goal
+}
+
 pub spec fn can_rank_all<W: Owned>(order: Order<W>, links: [Link<W>]) -> Bool {
   every link in links { order.can_rank(link.weight) }
 }

@@ -3,8 +3,8 @@
 import ./links { Edge, Goal, Link }
 import ./meaning {
   are_among, connects, continues, corrects, has_no_cycle, lists_pairs, part_count, part_of,
-  is_route, is_spanning_forest, is_stable_sort, is_total, no_worse_than, numbered, spans, up_to,
-  without_cycles,
+  is_route, is_spanning_forest, is_stable_sort, is_total, no_worse_than, numbered, rank_alike,
+  spans, up_to, without_cycles,
 }
 import ./proofs/parts
 import ./proofs/ranking
@@ -78,7 +78,7 @@ pub proof fn total_is_best(forest: Forest<Int>, graph: [Link<Int>], other: [Link
   spec order = forest.ordering()
 
   require forest.is_best_for(graph), is_spanning_forest(other, graph)
-  require forest.is_natural(order.goal)
+  require forest.ranks_by_value(order.goal)
 
   claim match order.goal {
     :minimum => forest.links.sum(link => link.weight) <= other.sum(link => link.weight)
@@ -227,9 +227,10 @@ pub proof fn only_one_forest_is_best<W: Owned>(
   graph: [Link<W>],
 ) {
   require forest.is_best_for(graph), other.is_best_for(graph)
-  require identical(forest.ordering(), other.ordering())
+  require rank_alike(forest.ordering(), other.ordering())
   claim identical(forest.links, other.links)
 
+  ranking.like_orders_agree(other.ordering(), forest.ordering(), other.links, graph)
   rebuilding.best_links_agree(
     forest.ordering(),
     forest.links,
@@ -293,31 +294,10 @@ pub fn saving_loses_nothing<W: Ordered + Owned + Copy>(
   forest = spanning.of_edges(item_count, edges, goal)
   restored = spanning.restore(forest.save())
   proof_only(
-    restored.is_natural(goal)
+    restored.ranks_by_value(goal)
       and restored.is_best_for(numbered(edges))
       and identical(restored.links, forest.links)
   )
-}
-
-// Rules 9 and 10. These claims aren't on restore itself, since the prover can't read that in a
-// program that doesn't call it.
-pub fn restore_naturally<W: Ordered + Owned + Copy>(record: Record<W>) -> Forest<W> {
-  claim if record.has_own_order { fails BadRecord.missing_order }
-  claim if fails BadRecord.missing_order { record.has_own_order }
-  claim if succeeds {
-    result.is_saved_as(record) and result.is_natural(record.goal)
-  }
-
-  claim every original: Forest<W> {
-    every graph: [Link<W>] {
-      if not record.has_own_order
-          and original.could_give(record, graph, spanning.natural_order<W>(record.goal)) {
-        succeeds and result.is_best_for(graph)
-      }
-    }
-  }
-
-  spanning.restore(record)
 }
 
 // Rule 10: however a forest got an order of my own, and however it then changed, its record never
@@ -363,7 +343,7 @@ pub proof fn better_is_lighter_or_heavier(
   weight: Int,
   other: Int,
 ) {
-  require forest.is_natural(goal)
+  require forest.ranks_by_value(goal)
   claim forest.ordering().is_better(weight, other) == match goal {
     :minimum => weight < other
     :maximum => weight > other
@@ -464,8 +444,8 @@ pub fn calls_hold_for_ints_and_floats(
   _ = weights_can_come_later(item_count, floats, 0, 0.0, goal)
   _ = saving_loses_nothing(item_count, ints, goal)
   _ = saving_loses_nothing(item_count, floats, goal)
-  _ = restore_naturally(spanning.of_edges(item_count, ints, goal).save())
-  _ = restore_naturally(spanning.of_edges(item_count, floats, goal).save())
+  _ = spanning.restore(spanning.of_edges(item_count, ints, goal).save())
+  _ = spanning.restore(spanning.of_edges(item_count, floats, goal).save())
 }
 
 proof fn use_each_rule<W: Owned + Copy>(

@@ -8,16 +8,16 @@
 
 pub module
 
-part failures, forest_meaning
+part failures, forest_meaning, steps
 part proofs/additions, proofs/corrections, proofs/forest, proofs/restoring
 
 import ./dense
 import ./groups
-import ./links { Order }
+import ./links { Order, natural_order }
 import ./meaning {
   are_among, are_best, are_numbered_from, can_measure_all, can_measure_from, can_rank_all,
   can_stand_for, connects, continues, corrects, covers, has_no_cycle, has_pair, has_pairs_in_order,
-  is_total, is_unordered, lists_pairs, no_worse_than, numbered, part_of, spans, up_to,
+  is_total, is_unordered, lists_pairs, no_worse_than, numbered, part_of, rank_alike, spans, up_to,
 }
 import ./pairs
 import ./proofs/parts
@@ -43,8 +43,6 @@ pub type Forest<W: Owned> {
   // The edges that were kept, best first, and earliest first among equals.
   pub readonly links: List<Link<W>>,
   order: Order<W>,
-  // Whether the caller gave that order, when the forest was made or last restored.
-  has_own_order: Bool,
   source: Source,
   trees: Trees,
 }
@@ -64,12 +62,15 @@ pub fn of_edges<W: Ordered + Owned + Copy>(
     not (0 <= edge.a < item_count and 0 <= edge.b < item_count and edge.weight <= edge.weight)
   })
 
-  claim if succeeds { result.item_count == item_count and result.is_natural(goal) }
   claim if succeeds {
-    result.is_best_for(numbered(edges)) and not result.needs_its_order()
+    result.item_count == item_count and result.ranks_by_value(goal)
   }
 
-  of_edges_with(item_count, edges, in_natural_order, goal).marked_as_natural()
+  claim if succeeds {
+    result.is_best_for(numbered(edges)) and not result.has_own_order()
+  }
+
+  from_edges(item_count, edges, natural_order<W>(goal))
 }
 
 // Like of_edges, for weights in an order of your own. `is_at_most` must be a total order, as `<=`
@@ -81,10 +82,11 @@ pub fn of_edges_with<W: Owned + Copy>(
   take is_at_most: fn(W, W) -> Bool,
   goal: Goal = :minimum,
 ) -> Forest<W> fails BadEdge {
+  spec order = Order { is_at_most: old is_at_most, goal, is_own: true }
   spec first_bad = edges.find_where(edge => {
     not (0 <= edge.a < item_count
       and 0 <= edge.b < item_count
-      and (old is_at_most)(edge.weight, edge.weight))
+      and order.is_at_most(edge.weight, edge.weight))
   })
 
   claim fails == (first_bad is not none)
@@ -105,22 +107,13 @@ pub fn of_edges_with<W: Owned + Copy>(
     not result.is_from_distances() and result.next_index() == edges.size
   }
 
-  claim if succeeds { identical(result.ordering(), Order { is_at_most, goal }) }
-  claim if succeeds { result.needs_its_order() }
-  claim if succeeds and is_total(Order { is_at_most, goal }) { result.is_best_for(numbered(edges)) }
-
-  order = Order { is_at_most, goal }
-  check_edges(item_count, 0, edges, order)
-  branches = sparse.best_of_edges(item_count, edges, order)
-  assemble(item_count, branches, order, :edges(edges.size), has_own_order: true)
-}
-
-fn check_edges<W: Owned>(item_count: Size, first_index: Size, edges: [Edge<W>], order: Order<W>)
-    fails BadEdge {
-  for at, Edge { a, b, weight } in edges {
-    if not (0 <= a < item_count and 0 <= b < item_count) { fail :unknown_end(first_index + at) }
-    if not order.can_rank(weight) { fail :unordered_weight(first_index + at) }
+  claim if succeeds {
+    identical(result.ordering(), order) and result.has_own_order()
   }
+
+  claim if succeeds and is_total(order) { result.is_best_for(numbered(edges)) }
+
+  from_edges(item_count, edges, Order { is_at_most, goal, is_own: true })
 }
 
 // Finds the best tree over some items, each of which is then known by its position. The answer is
@@ -133,15 +126,18 @@ pub fn of_distances<T, W: Ordered + Owned + Copy, E>(
   goal: Goal = :minimum,
 ) -> Forest<W> fails BadDistance | E {
   claim succeeds == can_measure_all(items, distance, natural_order<W>(goal))
-  claim if succeeds { result.item_count == items.size and result.is_natural(goal) }
-  claim if succeeds { result.is_from_distances() and not result.needs_its_order() }
+  claim if succeeds {
+    result.item_count == items.size and result.ranks_by_value(goal)
+  }
+
+  claim if succeeds { result.is_from_distances() and not result.has_own_order() }
   claim if succeeds {
     every graph: [Link<W>] {
       if lists_pairs(graph, items, distance) { result.is_best_for(graph) }
     }
   }
 
-  of_distances_with(items, distance, in_natural_order, goal).marked_as_natural()
+  from_distances(items, distance, natural_order<W>(goal))
 }
 
 // Like of_distances, for weights in an order of your own, which is as in of_edges_with.
@@ -151,62 +147,26 @@ pub fn of_distances_with<T, W: Owned + Copy, E>(
   take is_at_most: fn(W, W) -> Bool,
   goal: Goal = :minimum,
 ) -> Forest<W> fails BadDistance | E {
+  spec order = Order { is_at_most: old is_at_most, goal, is_own: true }
   claim if succeeds {
     result.item_count == items.size and result.tree_count() == min(items.size, 1)
   }
 
-  claim if fails BadDistance { a, b } {
-    is_unordered(a, b, items, distance, Order { is_at_most, goal })
+  claim if fails BadDistance { a, b } { is_unordered(a, b, items, distance, order) }
+
+  claim succeeds == can_measure_all(items, distance, order)
+  claim if succeeds { result.is_from_distances() }
+  claim if succeeds {
+    identical(result.ordering(), order) and result.has_own_order()
   }
 
-  claim succeeds == can_measure_all(items, distance, Order { is_at_most, goal })
-  claim if succeeds { result.is_from_distances() }
-  claim if succeeds { identical(result.ordering(), Order { is_at_most, goal }) }
-  claim if succeeds { result.needs_its_order() }
-  claim if succeeds and is_total(Order { is_at_most, goal }) {
+  claim if succeeds and is_total(order) {
     every graph: [Link<W>] {
       if lists_pairs(graph, items, distance) { result.is_best_for(graph) }
     }
   }
 
-  order = Order { is_at_most, goal }
-  assemble(
-    items.size,
-    dense.best_tree(items, distance, order),
-    order,
-    :distances,
-    has_own_order: true,
-  )
-}
-
-fn in_natural_order<W: Ordered>(a: W, b: W) -> Bool { a <= b }
-
-// Records that a `_with` call's order was in_natural_order, and not one of the caller's.
-fn Forest.marked_as_natural(take self) -> Forest<W> {
-  @has_own_order = false
-  self
-}
-
-// Claims can't make a stored function themselves.
-internal fn natural_order<W: Ordered + Owned>(goal: Goal) -> Order<W> {
-  Order { is_at_most: in_natural_order, goal }
-}
-
-fn assemble<W: Owned + Copy>(
-  item_count: Size,
-  branches: [Branch<W>],
-  take order: Order<W>,
-  source: Source,
-  has_own_order: Bool,
-) -> Forest<W> {
-  Forest {
-    item_count,
-    links: branches.map(branch => branch.link),
-    order,
-    has_own_order,
-    source,
-    trees: Trees(item_count, branches),
-  }
+  from_distances(items, distance, Order { is_at_most, goal, is_own: true })
 }
 
 // Adds some items, which are numbered on from the old ones, and some edges between any items. The
@@ -238,7 +198,7 @@ pub fn Forest.add_edges<W: Owned + Copy>(edit self, new_item_count: Size, edges:
   }
 
   claim if fails { identical(self, before) }
-  claim @needs_its_order() == before.needs_its_order()
+  claim @has_own_order() == before.has_own_order()
   claim if succeeds {
     @item_count == count and identical(@ordering(), before.ordering()) and not @is_from_distances()
   }
@@ -269,7 +229,7 @@ pub fn Forest.add_edges<W: Owned + Copy>(edit self, new_item_count: Size, edges:
 
   spec all = candidates
   branches = sparse.best_of_links(item_count, candidates, @order)
-  self = assemble(item_count, branches, @order, :edges(first_index + edges.size), @has_own_order)
+  self = assemble(item_count, branches, @order, :edges(first_index + edges.size))
   prove every earlier: [Link<W>] {
     every graph: [Link<W>] {
       if before.is_best_for(earlier) and continues(graph, earlier, edges) { @is_best_for(graph) }
@@ -308,7 +268,7 @@ pub fn Forest.add_items<W: Owned + Copy, T, E>(
   }
 
   claim if fails or items.size == before.item_count { identical(self, before) }
-  claim @needs_its_order() == before.needs_its_order()
+  claim @has_own_order() == before.has_own_order()
   claim if succeeds {
     @item_count == items.size and identical(@ordering(), before.ordering()) and @is_from_distances()
   }
@@ -343,7 +303,7 @@ pub fn Forest.add_items<W: Owned + Copy, T, E>(
 
   candidates = dense.candidates(@links, @item_count, items, distance, @order)
   branches = sparse.best_of_links(items.size, candidates, @order)
-  self = assemble(items.size, branches, @order, :distances, @has_own_order)
+  self = assemble(items.size, branches, @order, :distances)
 }
 
 // Gives a new weight to the link that has this index among the edges or pairs. The forest becomes
@@ -372,7 +332,7 @@ pub fn Forest.correct_weight<W: Owned + Copy>(edit self, index: Int, take weight
   }
 
   claim if fails { identical(self, before) }
-  claim @needs_its_order() == before.needs_its_order()
+  claim @has_own_order() == before.has_own_order()
   claim if succeeds {
     @item_count == before.item_count
       and @next_index() == before.next_index()
@@ -401,7 +361,7 @@ pub fn Forest.correct_weight<W: Owned + Copy>(edit self, index: Int, take weight
   spec all = candidates
   branches = sparse.best_of_links(@item_count, candidates, @order)
   source = Source.edges(@source.edge_count(@item_count))
-  self = assemble(@item_count, branches, @order, source, @has_own_order)
+  self = assemble(@item_count, branches, @order, source)
   prove every earlier: [Link<W>] {
     every graph: [Link<W>] {
       if before.is_best_for(earlier) and corrects(graph, earlier, index, given) {
@@ -417,19 +377,6 @@ pub fn Forest.correct_weight<W: Owned + Copy>(edit self, index: Int, take weight
   }
 }
 
-// Whether the forest can tell that no dropped edge would take a link's place once it's corrected.
-fn Forest.is_sure_to_keep(self, link: Link<W>, corrected: Link<W>) -> Bool {
-  if not @order.is_better(link.weight, corrected.weight) { return true }
-  match @source {
-    :edges(count) => count == @links.size
-
-    // Only one pair has the link's ends, so any pair that lost to it lost to a link beside it too.
-    :distances => @links.all(other => {
-      other.index == link.index or not other.meets(link) or @order.precedes(corrected, other)
-    })
-  }
-}
-
 // Returns a plain record of the forest, which can be written as JSON if its weights can. It has the
 // goal, and says whether the order is your own, but has neither that order, the items nor the
 // distance function.
@@ -441,14 +388,29 @@ pub fn Forest.save<W: Owned + Copy>(self) -> Record<W> {
     goal: @order.goal,
     source: @source,
     links: @links.map(Link { index, a, b, weight } => SavedLink { index, a, b, weight }),
-    has_own_order: @has_own_order,
+    has_own_order: @order.is_own,
   }
 }
 
 // Returns the forest that gave a record. It refuses one that says it had an order of your own.
 pub fn restore<W: Ordered + Owned + Copy>(record: Record<W>) -> Forest<W> fails BadRecord {
+  claim if record.has_own_order { fails :missing_order }
+  claim if fails :missing_order { record.has_own_order }
+  claim if succeeds {
+    result.is_saved_as(record) and result.ranks_by_value(record.goal)
+  }
+
+  claim every original: Forest<W> {
+    every graph: [Link<W>] {
+      if not record.has_own_order
+          and original.could_give(record, graph, natural_order<W>(record.goal)) {
+        succeeds and result.is_best_for(graph)
+      }
+    }
+  }
+
   if record.has_own_order { fail :missing_order }
-  restore_with(record, in_natural_order).marked_as_natural()
+  from_record(record, natural_order<W>(record.goal))
 }
 
 // Like restore, for any record. From then on the forest has this order of your own, and it's up to
@@ -457,59 +419,21 @@ pub fn restore_with<W: Owned + Copy>(
   record: Record<W>,
   take is_at_most: fn(W, W) -> Bool,
 ) -> Forest<W> fails BadRecord {
+  spec order = Order { is_at_most: old is_at_most, goal: record.goal, is_own: true }
   claim if succeeds {
     result.is_saved_as(Record { ..record, has_own_order: true })
-      and identical(result.ordering(), Order { is_at_most, goal: record.goal })
+      and identical(result.ordering(), order)
       and is_well_formed(record, result.ordering())
       and has_no_cycle(result.links)
   }
 
   claim every original: Forest<W> {
     every graph: [Link<W>] {
-      if original.could_give(record, graph, Order { is_at_most, goal: record.goal }) {
-        succeeds and result.is_best_for(graph)
-      }
+      if original.could_give(record, graph, order) { succeeds and result.is_best_for(graph) }
     }
   }
 
-  order = Order { is_at_most, goal: record.goal }
-  prove every original: Forest<W> {
-    every graph: [Link<W>] {
-      if original.could_give(record, graph, order) { is_well_formed(record, order) }
-    }
-  } by {
-    real_records_are_well_formed(original, graph, record)
-  }
-
-  saved = records.checked_links(record, order)
-  spec ordering = order
-  branches = sparse.best_of_ranked(record.item_count, saved, order)
-  forest = assemble(record.item_count, branches, order, record.source, has_own_order: true)
-  proof forest_has_no_cycle(forest)
-  proof parts.links_connect_their_ends(saved)
-  proof parts.forests_are_smallest(forest.links, saved)
-  prove every original: Forest<W> {
-    every graph: [Link<W>] {
-      if original.could_give(record, graph, ordering) {
-        identical(forest.links, saved) and forest.is_best_for(graph)
-      }
-    }
-  } by {
-    prove identical(original.links, saved)
-    prove can_rank_all(ordering, saved)
-    rebuilding.forests_keep_every_link(ordering, forest.links, saved)
-    same_links_are_as_good(forest, original, graph)
-  }
-
-  // Prim's algorithm leaves out just the links that close a cycle.
-  for position, link in saved {
-    invariant position <= forest.links.size
-      and identical(forest.links[..position], saved[..position])
-
-    if forest.links.get(position)?.index != link.index { fail :cycle(position) }
-  }
-
-  forest
+  from_record(record, Order { is_at_most, goal: record.goal, is_own: true })
 }
 
 // How many connected parts the graph has. An item with no edges is a tree of its own.
@@ -594,13 +518,4 @@ pub fn Forest.split_into(self, count: Int) -> Groups fails ImpossibleCount {
   }
 
   @groups_joined_by(@item_count - count)
-}
-
-// The groups that the first `kept` links make.
-fn Forest.groups_joined_by(self, kept: Size) -> Groups {
-  require kept <= @links.size
-  claim result.divides(@item_count) and result.members.size == @item_count - kept
-  claim result.are_parts_of(@links[..kept]) by { leaders_are_parts(self, kept) }
-
-  groups.by_leader(@trees.leaders(kept))
 }

@@ -1,8 +1,8 @@
 // Lemmas about the order of weights and of links.
 import ../links { Link, Order }
 import ../meaning {
-  are_among, can_rank_all, covers, is_ascending, is_stable_sort, is_total, is_total_on,
-  no_worse_than, up_to,
+  are_among, are_best, can_rank_all, covers, is_ascending, is_stable_sort, is_total, is_total_on,
+  no_worse_than, rank_alike, up_to,
 }
 import ./parts
 
@@ -36,6 +36,28 @@ pub proof fn stable_sort_ascends<W: Owned>(order: Order<W>, sorted: [Link<W>], g
   require is_total(order), can_rank_all(order, graph), every at, edge in graph { edge.index == at }
   require is_stable_sort(order, sorted, graph)
   claim is_ascending(order, sorted)
+}
+
+pub proof fn like_orders_agree<W: Owned>(
+  order: Order<W>,
+  other: Order<W>,
+  links: [Link<W>],
+  graph: [Link<W>],
+) {
+  require rank_alike(order, other), is_total(order), are_best(order, links, graph)
+  claim is_total(other) and are_best(other, links, graph)
+
+  prove every x: W {
+    every y: W {
+      every z: W { is_total_on(other, x, y, z) }
+    }
+  } by {
+    prove is_total_on(order, x, y, z)
+  }
+
+  prove every edge in graph { covers(other, links, edge) } by {
+    parts.more_links_connect_more(up_to(order, links, edge), up_to(other, links, edge))
+  }
 }
 
 // The order of the links doesn't matter to what they cover.

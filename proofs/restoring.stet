@@ -40,9 +40,10 @@ proof fn pairs_make_one_tree<W: Owned>(forest: Forest<W>, graph: [Link<W>]) {
 proof fn same_links_are_as_good<W: Owned>(forest: Forest<W>, other: Forest<W>, graph: [Link<W>]) {
   require other.is_best_for(graph), identical(forest.links, other.links)
   require forest.item_count == other.item_count, forest.source == other.source
-  require identical(forest.order, other.order)
+  require rank_alike(forest.order, other.order)
   claim forest.is_best_for(graph)
 
+  ranking.like_orders_agree(other.order, forest.order, other.links, graph)
   prove every edge in graph { covers(forest.order, forest.links, edge) } by {
     theirs = up_to(other.order, other.links, edge)
     parts.more_links_connect_more(theirs, up_to(forest.order, forest.links, edge))
