@@ -108,6 +108,18 @@ pub fn checked_links<W: Owned + Copy>(record: Record<W>, order: Order<W>) -> Lis
   checked
 }
 
+// `kept` is what Prim's algorithm made of the checked links. It leaves out just those that close a
+// cycle, so the first that's missing is the one to name.
+pub fn check_for_cycle<W: Owned>(checked: [Link<W>], kept: [Link<W>]) fails BadRecord {
+  claim succeeds == are_all_kept(checked, kept)
+
+  for position, link in checked {
+    invariant are_all_kept(checked[..position], kept)
+
+    if kept.get(position)?.index != link.index { fail :cycle(position) }
+  }
+}
+
 // A forest has lists with an entry for each item, and even a loop needs an item to end at.
 fn Record.has_possible_counts(self) -> Bool {
   0 <= @item_count <= Size.max_items() and match @source {
@@ -141,6 +153,10 @@ pub spec fn are_saved_as<W: Owned>(links: [Link<W>], saved: [SavedLink<W>]) -> B
       and link.b == saved[at].b
       and identical(link.weight, saved[at].weight)
   }
+}
+
+pub spec fn are_all_kept<W: Owned>(checked: [Link<W>], kept: [Link<W>]) -> Bool {
+  checked.size <= kept.size and every at, link in checked { kept[at].index == link.index }
 }
 
 // Whether a record has none of the faults that BadRecord names, but for an order or a cycle.

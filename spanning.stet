@@ -17,13 +17,14 @@ import ./links { Order, natural_order }
 import ./meaning {
   are_among, are_best, are_numbered_from, can_measure_all, can_measure_from, can_rank_all,
   can_stand_for, connects, continues, corrects, covers, has_no_cycle, has_pair, has_pairs_in_order,
-  is_total, is_unordered, lists_pairs, no_worse_than, numbered, part_of, rank_alike, spans, up_to,
+  is_ascending, is_total, is_unordered, lists_pairs, no_worse_than, numbered, part_of, rank_alike,
+  spans, up_to,
 }
 import ./pairs
 import ./proofs/parts
 import ./proofs/ranking
 import ./proofs/rebuilding
-import ./records { are_saved_as, is_well_formed }
+import ./records { are_all_kept, are_saved_as, is_well_formed }
 import ./sparse
 import ./trees { Branch, Trees }
 

@@ -20,42 +20,13 @@ fn from_distances<T, W: Owned + Copy, E>(
 
 fn from_record<W: Owned + Copy>(record: Record<W>, take order: Order<W>) -> Forest<W>
     fails BadRecord {
-  prove every original: Forest<W> {
-    every graph: [Link<W>] {
-      if original.could_give(record, graph, order) { is_well_formed(record, order) }
-    }
-  } by {
-    real_records_are_well_formed(original, graph, record)
-  }
-
+  proof real_records_are_accepted(record, order)
   saved = records.checked_links(record, order)
-  spec ordering = order
   branches = sparse.best_of_ranked(record.item_count, saved, order)
   forest = assemble(record.item_count, branches, order, record.source)
-  proof forest_has_no_cycle(forest)
-  proof parts.links_connect_their_ends(saved)
-  proof parts.forests_are_smallest(forest.links, saved)
-  prove every original: Forest<W> {
-    every graph: [Link<W>] {
-      if original.could_give(record, graph, ordering) {
-        identical(forest.links, saved) and forest.is_best_for(graph)
-      }
-    }
-  } by {
-    prove identical(original.links, saved)
-    prove can_rank_all(ordering, saved)
-    rebuilding.forests_keep_every_link(ordering, forest.links, saved)
-    same_links_are_as_good(forest, original, graph)
-  }
-
-  // Prim's algorithm leaves out just the links that close a cycle.
-  for position, link in saved {
-    invariant position <= forest.links.size
-      and identical(forest.links[..position], saved[..position])
-
-    if forest.links.get(position)?.index != link.index { fail :cycle(position) }
-  }
-
+  proof real_records_come_back(record, saved, forest)
+  proof no_link_is_added(forest, saved)
+  records.check_for_cycle(saved, forest.links)
   forest
 }
 

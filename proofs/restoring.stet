@@ -1,6 +1,53 @@
 // Why a forest's own record is accepted, and gives that forest back.
 part of spanning
 
+proof fn real_records_are_accepted<W: Owned>(record: Record<W>, order: Order<W>) {
+  claim every original: Forest<W> {
+    every graph: [Link<W>] {
+      if original.could_give(record, graph, order) { is_well_formed(record, order) }
+    }
+  } by {
+    real_records_are_well_formed(original, graph, record)
+  }
+}
+
+// `forest` is made from `saved`, which are the record's links.
+proof fn real_records_come_back<W: Owned>(record: Record<W>, saved: [Link<W>], forest: Forest<W>) {
+  spec order = forest.order
+
+  require are_saved_as(saved, record.links)
+  require forest.item_count == record.item_count, forest.source == record.source
+  require if is_total(order) and can_rank_all(order, saved) and is_ascending(order, saved) {
+    are_best(order, forest.links, saved)
+  }
+
+  claim every original: Forest<W> {
+    every graph: [Link<W>] {
+      if original.could_give(record, graph, order) {
+        identical(forest.links, saved) and forest.is_best_for(graph)
+      }
+    }
+  } by {
+    prove identical(original.links, saved)
+    ranking.like_orders_agree(original.order, order, original.links, graph)
+    prove can_rank_all(order, saved) and is_ascending(order, saved)
+    forest_has_no_cycle(forest)
+    rebuilding.forests_keep_every_link(order, forest.links, saved)
+    same_links_are_as_good(forest, original, graph)
+  }
+}
+
+// A forest has no more links than it was made from, so if it kept them all, it has just those.
+proof fn no_link_is_added<W: Owned>(forest: Forest<W>, saved: [Link<W>]) {
+  require are_among(forest.links, saved), saved.all_distinct(link => link.index)
+  claim has_no_cycle(forest.links)
+  claim if are_all_kept(saved, forest.links) { identical(forest.links, saved) }
+
+  forest_has_no_cycle(forest)
+  parts.links_connect_their_ends(saved)
+  parts.forests_are_smallest(forest.links, saved)
+}
+
 proof fn real_records_are_well_formed<W: Owned>(
   forest: Forest<W>,
   graph: [Link<W>],
