@@ -218,28 +218,9 @@ pub fn Forest.add_edges<W: Owned + Copy>(edit self, new_item_count: Size, edges:
   check_edges(item_count, first_index, edges, @order)
 
   // An edge that lost to better ones before would lose to them again, so only the links compete.
-  var candidates = List<Link<W>>()
-  candidates.reserve(@links.size + edges.size)
-  candidates.extend(@links)
-  for at, Edge { a, b, weight } in edges {
-    invariant candidates.size == @links.size + at and identical(candidates[..@links.size], @links)
-    invariant are_numbered_from(first_index, candidates[@links.size..], edges[..at])
-
-    candidates.push(Link { index: first_index + at, a, b, weight })
-  }
-
-  spec all = candidates
-  branches = sparse.best_of_links(item_count, candidates, @order)
-  self = assemble(item_count, branches, @order, :edges(first_index + edges.size))
-  prove every earlier: [Link<W>] {
-    every graph: [Link<W>] {
-      if before.is_best_for(earlier) and continues(graph, earlier, edges) { @is_best_for(graph) }
-    }
-  } by {
-    if before.is_best_for(earlier) and continues(graph, earlier, edges) {
-      links_and_edges_stand_for_all(before, earlier, edges, all, graph, item_count)
-    }
-  }
+  candidates = followed_by(@links, first_index, edges)
+  proof links_and_edges_stand_for_all(before, edges, candidates, item_count)
+  @rebuild(item_count, candidates, :edges(first_index + edges.size))
 }
 
 // Adds items to a forest that was made from distances, which becomes what of_distances would give
@@ -288,23 +269,11 @@ pub fn Forest.add_items<W: Owned + Copy, T, E>(
 
   if @source is not :distances { fail CantAddItems.made_from_edges }
   if items.size < @item_count { fail CantAddItems.short_list(items.size, @item_count) }
-  if items.size == @item_count {
-    prove every earlier: [Link<W>] {
-      every graph: [Link<W>] {
-        if lists_pairs(earlier, items, distance) and lists_pairs(graph, items, distance) {
-          identical(earlier, graph)
-        }
-      }
-    } by {
-      dense.pairs_have_one_list(earlier, graph, items, distance)
-    }
-
-    return
-  }
+  proof dense.pairs_have_one_list(items, distance)
+  if items.size == @item_count { return }
 
   candidates = dense.candidates(@links, @item_count, items, distance, @order)
-  branches = sparse.best_of_links(items.size, candidates, @order)
-  self = assemble(items.size, branches, @order, :distances)
+  @rebuild(items.size, candidates, :distances)
 }
 
 // Gives a new weight to the link that has this index among the edges or pairs. The forest becomes
@@ -360,22 +329,8 @@ pub fn Forest.correct_weight<W: Owned + Copy>(edit self, index: Int, take weight
   var candidates = copy @links
   candidates[position] = corrected
   spec all = candidates
-  branches = sparse.best_of_links(@item_count, candidates, @order)
-  source = Source.edges(@source.edge_count(@item_count))
-  self = assemble(@item_count, branches, @order, source)
-  prove every earlier: [Link<W>] {
-    every graph: [Link<W>] {
-      if before.is_best_for(earlier) and corrects(graph, earlier, index, given) {
-        @is_best_for(graph) and @has_indexes_of(before.links)
-      }
-    }
-  } by {
-    if before.is_best_for(earlier) and corrects(graph, earlier, index, given) {
-      corrected_links_stand_for_all(before, earlier, position, all[position], all, graph)
-      prove @is_best_for(graph)
-      no_link_is_lost(before, self, all, graph)
-    }
-  }
+  @rebuild(@item_count, candidates, :edges(@source.edge_count(@item_count)))
+  proof corrections_are_best(before, self, position, all)
 }
 
 // Returns a plain record of the forest, which can be written as JSON if its weights can. It has the

@@ -30,6 +30,16 @@ fn from_record<W: Owned + Copy>(record: Record<W>, take order: Order<W>) -> Fore
   forest
 }
 
+// Makes the forest again in its own order, from the only links that could be in it.
+fn Forest.rebuild<W: Owned + Copy>(
+  edit self,
+  item_count: Size,
+  take candidates: List<Link<W>>,
+  source: Source,
+) {
+  self = assemble(item_count, sparse.best_of_links(item_count, candidates, @order), @order, source)
+}
+
 fn assemble<W: Owned + Copy>(
   item_count: Size,
   branches: [Branch<W>],
@@ -51,6 +61,28 @@ fn check_edges<W: Owned>(item_count: Size, first_index: Size, edges: [Edge<W>], 
     if not (0 <= a < item_count and 0 <= b < item_count) { fail :unknown_end(first_index + at) }
     if not order.can_rank(weight) { fail :unordered_weight(first_index + at) }
   }
+}
+
+// Returns some links, and then some edges, whose indexes count up from first_index.
+fn followed_by<W: Owned + Copy>(
+  kept: [Link<W>],
+  first_index: Size,
+  edges: [Edge<W>],
+) -> List<Link<W>> {
+  claim result.size >= kept.size and identical(result[..kept.size], kept)
+  claim are_numbered_from(first_index, result[kept.size..], edges)
+
+  var all = List<Link<W>>()
+  all.reserve(kept.size + edges.size)
+  all.extend(kept)
+  for at, Edge { a, b, weight } in edges {
+    invariant all.size == kept.size + at and identical(all[..kept.size], kept)
+    invariant are_numbered_from(first_index, all[kept.size..], edges[..at])
+
+    all.push(Link { index: first_index + at, a, b, weight })
+  }
+
+  all
 }
 
 // Whether the forest can tell that no dropped edge would take a link's place once it's corrected.

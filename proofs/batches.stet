@@ -242,7 +242,19 @@ proof fn candidates_stand_for_all_pairs<T, W: Owned, E>(
   }
 }
 
-pub proof fn pairs_have_one_list<T, W: Owned, E>(
+pub proof fn pairs_have_one_list<T, W: Owned, E>(items: [T], distance: fn(T, T) -> W fails E) {
+  claim every graph: [Link<W>] {
+    every other: [Link<W>] {
+      if lists_pairs(graph, items, distance) and lists_pairs(other, items, distance) {
+        identical(graph, other)
+      }
+    }
+  } by {
+    lists_of_pairs_agree(graph, other, items, distance)
+  }
+}
+
+proof fn lists_of_pairs_agree<T, W: Owned, E>(
   graph: [Link<W>],
   other: [Link<W>],
   items: [T],

@@ -1,6 +1,39 @@
 // Why a correction that's accepted never needs an edge that the forest dropped.
 part of spanning
 
+// `after` is rebuilt from the candidates, which are the links of `before` with one corrected.
+proof fn corrections_are_best<W: Owned>(
+  before: Forest<W>,
+  after: Forest<W>,
+  position: Int,
+  candidates: [Link<W>],
+) {
+  spec corrected = candidates[position]
+
+  require 0 <= position < candidates.size, is_accepted(before, position, corrected, candidates)
+  require after.item_count == before.item_count, identical(after.order, before.order)
+  require after.source is :edges(count) and count == before.next_index() and count <= Size.largest()
+  require are_among(after.links, candidates)
+  require every graph: [Link<W>] {
+    if is_total(after.order) and can_stand_for(after.order, candidates, graph) {
+      are_best(after.order, after.links, graph)
+    }
+  }
+
+  claim every earlier: [Link<W>] {
+    every graph: [Link<W>] {
+      if before.is_best_for(earlier)
+          and corrects(graph, earlier, corrected.index, corrected.weight) {
+        after.is_best_for(graph) and after.has_indexes_of(before.links)
+      }
+    }
+  } by {
+    corrected_links_stand_for_all(before, earlier, position, corrected, candidates, graph)
+    prove after.is_best_for(graph)
+    no_link_is_lost(before, after, candidates, graph)
+  }
+}
+
 proof fn corrected_links_stand_for_all<W: Owned>(
   forest: Forest<W>,
   earlier: [Link<W>],
