@@ -221,9 +221,10 @@ fn run_prim<T, W: Owned + Copy, E>(
   distance: fn(T, T) -> W fails E,
   order: Order<W>,
 ) -> List<Branch<W>> fails BadDistance | E {
-  spec first = old offers
-  claim if succeeds { result.size == first.size }
-  claim if succeeds and are_first_offers(first, batch, items, distance, order) {
+  spec is_ready = are_first_offers(old offers, batch, items, distance, order)
+  claim if succeeds { result.size == (old offers).size }
+  claim if is_ready { succeeds == can_measure_batch(batch, items, distance, order) }
+  claim if is_ready and succeeds {
     are_chosen(result, batch, items, distance, order)
       and cover_all_pairs(result, batch, items, distance, order)
   }
@@ -232,92 +233,59 @@ fn run_prim<T, W: Owned + Copy, E>(
     b >= batch.first_new and is_unordered(a, b, items, distance, order)
   }
 
-  claim if are_first_offers(first, batch, items, distance, order) {
-    succeeds == can_measure_batch(batch, items, distance, order)
-  }
-
+  proof prim_starts(offers, batch, items, distance, order)
   var branches = List<Branch<W>>()
-  spec var has_joined = range_list(0, items.size).map(item => batch.is_done_with(item))
-  spec var latest = Int(batch.first_new)
-  proof if are_first_offers(first, batch, items, distance, order) {
-    first_offers_are_best(offers, has_joined, batch, items, distance, order)
-  }
-
   while not offers.is_empty() {
-    invariant has_joined.size == items.size and offers.size + branches.size == first.size
-    invariant every item, joined in has_joined { joined or not batch.is_done_with(item) }
-    invariant if are_first_offers(first, batch, items, distance, order) {
-      are_best_offers(offers, has_joined, batch, items, distance, order)
-        and has_measured(has_joined, batch, items, distance, order)
-        and are_chosen(branches, batch, items, distance, order)
-        and are_on_track(branches, has_joined, latest, batch, items, distance, order)
-        and every branch in branches { has_joined[branch.link.a] and has_joined[branch.link.b] }
-    }
+    invariant offers.size + branches.size == (old offers).size
+    invariant if is_ready { is_partway(branches, offers, batch, items, distance, order) }
 
     spec before = offers
-    newest = offers.swap_remove(find_best(offers, order))
-    spec branch = Branch { item: newest.item, turn: branches.size, link: newest.link }
-    proof if are_first_offers(first, batch, items, distance, order) {
-      best_offer_stays_on_track(
-        branches, branch, before, has_joined, latest, batch, items, distance, order,
-      )
-      prove every item, joined in has_joined {
-        joined or item == newest.item or any offer in offers { offer.item == item }
-      }
-    }
-
-    spec had_joined = has_joined
-    spec has_joined = if newest.item < items.size {
-      has_joined.with_item_at(newest.item, true)
-    } else {
-      has_joined
-    }
-
-    spec latest = newest.item
-    spec rest = offers
-    prove if are_first_offers(first, batch, items, distance, order) {
-      every offer in rest {
-        offer.item != latest and is_best_offer(offer, had_joined, batch, items, distance, order)
-      }
-    }
-
-    for at, edit offer in offers {
-      invariant offers.size == rest.size
-        and every other in 0..rest.size { offers[other].item == rest[other].item }
-      invariant every later in at..rest.size { identical(offers[later], rest[later]) }
-      invariant if are_first_offers(first, batch, items, distance, order) {
-        every done in 0..at {
-          is_best_offer(offers[done], has_joined, batch, items, distance, order)
-            and is_checked(latest, rest[done].item, batch, items, distance, order)
-        }
-      }
-
-      a = min(newest.item, offer.item)
-      b = max(newest.item, offer.item)
-      prove if are_first_offers(first, batch, items, distance, order) {
-        a < b < items.size and batch.has_pair(a, b) == batch.measures(a, b)
-      }
-
-      if not batch.measures(a, b) {
-        proof if are_first_offers(first, batch, items, distance, order) {
-          offer_stays_best(offer, latest, had_joined, batch, items, distance, order)
-        }
-
-        continue
-      }
-
-      link = measure(items, a, b, distance, order)
-      proof if are_first_offers(first, batch, items, distance, order) {
-        better_offer_is_best(offer, link, latest, had_joined, batch, items, distance, order)
-      }
-
-      if order.precedes(link, offer.link) { offer.link = link }
-    }
-
-    branches.push(Branch { item: newest.item, turn: branches.size, link: newest.link })
+    best = find_best(offers, order)
+    Offer { item, link } = offers.swap_remove(best)
+    proof prim_steps(branches, before, best, offers, batch, items, distance, order)
+    branches.push(Branch { item, turn: branches.size, link })
+    improve_offers(edit offers, item, batch, items, distance, order)
   }
 
+  proof prim_ends(branches, offers, batch, items, distance, order)
   branches
+}
+
+// Gives each offer the link from the item that has just joined the tree, if that's better.
+inline fn improve_offers<T, W: Owned, E>(
+  edit offers: [Offer<W>],
+  newest: Size,
+  batch: Batch,
+  items: [T],
+  distance: fn(T, T) -> W fails E,
+  order: Order<W>,
+) fails BadDistance | E {
+  spec before = old offers
+  claim if succeeds {
+    are_improved(offers, before, newest, batch, items, distance, order)
+  }
+
+  claim succeeds == every offer in before {
+    is_measurable(newest, offer.item, batch, items, distance, order)
+  }
+
+  claim if fails BadDistance { a, b } {
+    b >= batch.first_new and is_unordered(a, b, items, distance, order)
+  }
+
+  for at, edit offer in offers {
+    invariant every later in at..before.size { identical(offers[later], before[later]) }
+    invariant every done in 0..at {
+      is_improved(offers[done], before[done], newest, batch, items, distance, order)
+        and is_measurable(newest, before[done].item, batch, items, distance, order)
+    }
+
+    a = min(newest, offer.item)
+    b = max(newest, offer.item)
+    if not batch.measures(a, b) { continue }
+    link = measure(items, a, b, distance, order)
+    if order.precedes(link, offer.link) { offer.link = link }
+  }
 }
 
 fn find_best<W: Owned>(offers: [Offer<W>], order: Order<W>) -> Size {

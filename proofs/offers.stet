@@ -124,17 +124,56 @@ spec fn can_measure_batch<T, W: Owned, E>(
   }
 }
 
-// Whether two items, in either order, can be measured if the batch has their pair.
-spec fn is_checked<T, W: Owned, E>(
-  x: Int,
-  y: Int,
+// Whether two items, in either order, can be measured if the batch measures them.
+spec fn is_measurable<T, W: Owned, E>(
+  x: Size,
+  y: Size,
   batch: Batch,
   items: [T],
   distance: fn(T, T) -> W fails E,
   order: Order<W>,
 ) -> Bool {
-  if batch.has_pair(min(x, y), max(x, y)) {
+  if batch.measures(min(x, y), max(x, y)) {
     can_measure(min(x, y), max(x, y), items, distance, order)
+  }
+}
+
+// Whether an offer has the better of its old link and the one from the newest item.
+spec fn is_improved<T, W: Owned, E>(
+  after: Offer<W>,
+  before: Offer<W>,
+  newest: Size,
+  batch: Batch,
+  items: [T],
+  distance: fn(T, T) -> W fails E,
+  order: Order<W>,
+) -> Bool {
+  after.item == before.item
+    and if batch.measures(min(newest, before.item), max(newest, before.item)) {
+      any link: Link<W> {
+        is_pair(link, items, distance, order)
+          and link.joins(newest, before.item)
+          and identical(
+            after.link,
+            if order.precedes(link, before.link) { link } else { before.link },
+          )
+      }
+    } else {
+      identical(after.link, before.link)
+    }
+}
+
+spec fn are_improved<T, W: Owned, E>(
+  after: [Offer<W>],
+  before: [Offer<W>],
+  newest: Size,
+  batch: Batch,
+  items: [T],
+  distance: fn(T, T) -> W fails E,
+  order: Order<W>,
+) -> Bool {
+  after.size == before.size and every at, offer in after {
+    is_improved(offer, before[at], newest, batch, items, distance, order)
   }
 }
 
@@ -199,6 +238,218 @@ spec fn cover_all_pairs<T, W: Owned, E>(
       }
     }
   }
+}
+
+// For each item, whether it's done with, which is when it has no offer.
+spec fn joined_items<W: Owned>(offers: [Offer<W>], item_count: Int) -> [Bool] {
+  opaque
+
+  require item_count >= 0
+  claim result.size == item_count
+  claim every item, joined in result {
+    joined == every offer in offers { offer.item != item }
+  }
+
+  range_list(0, item_count).map(item => every offer in offers { offer.item != item })
+}
+
+// What holds between any two steps of run_prim.
+spec fn is_partway<T, W: Owned, E>(
+  branches: [Branch<W>],
+  offers: [Offer<W>],
+  batch: Batch,
+  items: [T],
+  distance: fn(T, T) -> W fails E,
+  order: Order<W>,
+) -> Bool {
+  opaque
+
+  has_joined = joined_items(offers, items.size)
+  newest = branches.last()?.item else batch.first_new
+  (every offer in offers { not batch.is_done_with(offer.item) })
+    and are_best_offers(offers, has_joined, batch, items, distance, order)
+    and has_measured(has_joined, batch, items, distance, order)
+    and are_chosen(branches, batch, items, distance, order)
+    and are_on_track(branches, has_joined, newest, batch, items, distance, order)
+    and every branch in branches { has_joined[branch.link.a] and has_joined[branch.link.b] }
+}
+
+proof fn prim_starts<T, W: Owned, E>(
+  offers: [Offer<W>],
+  batch: Batch,
+  items: [T],
+  distance: fn(T, T) -> W fails E,
+  order: Order<W>,
+) {
+  claim if are_first_offers(offers, batch, items, distance, order) {
+    is_partway([], offers, batch, items, distance, order)
+  } by {
+    has_joined = joined_items(offers, items.size)
+    prove every offer in offers { not batch.is_done_with(offer.item) }
+    prove every item, joined in has_joined { joined == batch.is_done_with(item) }
+    first_offers_are_best(offers, has_joined, batch, items, distance, order)
+    unfold is_partway([], offers, batch, items, distance, order)
+  }
+}
+
+// Once offers[best] joins, improving the rest either finds a pair that can't be measured, or leaves
+// run_prim ready for its next step.
+proof fn prim_steps<T, W: Owned, E>(
+  branches: [Branch<W>],
+  offers: [Offer<W>],
+  best: Int,
+  rest: [Offer<W>],
+  batch: Batch,
+  items: [T],
+  distance: fn(T, T) -> W fails E,
+  order: Order<W>,
+) {
+  spec newest = offers[best].item
+  spec more = branches + [Branch { item: newest, turn: branches.size, link: offers[best].link }]
+  spec was_partway = is_partway(branches, offers, batch, items, distance, order)
+  spec can_go_on = every offer in rest {
+    is_measurable(newest, offer.item, batch, items, distance, order)
+  }
+
+  require branches.size <= Size.largest(), is_taken_out(offers, best, rest, order)
+
+  claim if was_partway and can_measure_batch(batch, items, distance, order) { can_go_on }
+  claim every after: [Offer<W>] {
+    if was_partway
+        and can_go_on
+        and are_improved(after, rest, newest, batch, items, distance, order) {
+      is_partway(more, after, batch, items, distance, order)
+    }
+  } by {
+    step_keeps_partway(
+      branches,
+      more[branches.size],
+      offers,
+      best,
+      rest,
+      after,
+      batch,
+      items,
+      distance,
+      order,
+    )
+  }
+
+  unfold is_partway(branches, offers, batch, items, distance, order)
+}
+
+// Whether offers[best] is the best of the offers, and `rest` is what swap_remove leaves of them.
+spec fn is_taken_out<W: Owned>(
+  offers: [Offer<W>],
+  best: Int,
+  rest: [Offer<W>],
+  order: Order<W>,
+) -> Bool {
+  0 <= best < offers.size
+    and rest.size == offers.size - 1
+    and (every at, offer in rest {
+      identical(offer, offers[if at == best { rest.size } else { at }])
+    })
+    and if is_total(order) and every offer in offers { order.can_rank(offer.link.weight) } {
+      every offer in offers { not order.precedes(offer.link, offers[best].link) }
+    }
+}
+
+proof fn step_keeps_partway<T, W: Owned, E>(
+  branches: [Branch<W>],
+  next: Branch<W>,
+  offers: [Offer<W>],
+  best: Int,
+  rest: [Offer<W>],
+  after: [Offer<W>],
+  batch: Batch,
+  items: [T],
+  distance: fn(T, T) -> W fails E,
+  order: Order<W>,
+) {
+  require is_partway(branches, offers, batch, items, distance, order),
+    is_taken_out(offers, best, rest, order)
+  require next.item == offers[best].item, identical(next.link, offers[best].link)
+  require every offer in rest {
+    is_measurable(next.item, offer.item, batch, items, distance, order)
+  }
+
+  require are_improved(after, rest, next.item, batch, items, distance, order)
+  claim is_partway(branches + [next], after, batch, items, distance, order)
+
+  unfold is_partway(branches, offers, batch, items, distance, order)
+  had_joined = joined_items(offers, items.size)
+  has_joined = had_joined.with_item_at(next.item, true)
+  prove offers.all_distinct(offer => offer.item)
+  prove every at, offer in after { offer.item == rest[at].item }
+  one_offer_goes(offers, best, rest, after, items.size, order)
+  prove identical(joined_items(after, items.size), has_joined)
+
+  prove every at, offer in rest {
+    is_best_offer(offer, had_joined, batch, items, distance, order)
+      and not batch.is_done_with(offer.item)
+      and offer.item != next.item
+  }
+
+  prove not batch.is_done_with(next.item) and next.item < items.size and not had_joined[next.item]
+  prove every at, offer in after {
+    is_best_offer(offer, has_joined, batch, items, distance, order)
+  } by {
+    improved_offer_is_best(offer, rest[at], next.item, had_joined, batch, items, distance, order)
+  }
+
+  prove are_best_offers(after, has_joined, batch, items, distance, order)
+  prove every item, joined in had_joined {
+    joined or item == next.item or any offer in rest { offer.item == item }
+  }
+
+  prove has_measured(has_joined, batch, items, distance, order)
+  prove are_chosen(branches + [next], batch, items, distance, order)
+  latest = branches.last()?.item else batch.first_new
+  best_offer_stays_on_track(
+    branches, next, offers, had_joined, latest, batch, items, distance, order,
+  )
+  unfold is_partway(branches + [next], after, batch, items, distance, order)
+}
+
+proof fn one_offer_goes<W: Owned>(
+  offers: [Offer<W>],
+  best: Int,
+  rest: [Offer<W>],
+  after: [Offer<W>],
+  item_count: Int,
+  order: Order<W>,
+) {
+  require is_taken_out(offers, best, rest, order), offers.all_distinct(offer => offer.item)
+  require offers[best].item < item_count
+  require after.size == rest.size, every at, offer in after { offer.item == rest[at].item }
+  claim after.all_distinct(offer => offer.item)
+  claim identical(
+    joined_items(after, item_count),
+    joined_items(offers, item_count).with_item_at(offers[best].item, true),
+  )
+
+  prove every at, offer in offers {
+    at == best or after[if at == rest.size { best } else { at }].item == offer.item
+  }
+}
+
+proof fn prim_ends<T, W: Owned, E>(
+  branches: [Branch<W>],
+  offers: [Offer<W>],
+  batch: Batch,
+  items: [T],
+  distance: fn(T, T) -> W fails E,
+  order: Order<W>,
+) {
+  require offers.size == 0
+  claim if is_partway(branches, offers, batch, items, distance, order) {
+    are_chosen(branches, batch, items, distance, order)
+      and cover_all_pairs(branches, batch, items, distance, order)
+      and can_measure_batch(batch, items, distance, order)
+  }
+
+  unfold is_partway(branches, offers, batch, items, distance, order)
 }
 
 proof fn first_offers_are_best<T, W: Owned, E>(
@@ -288,6 +539,40 @@ proof fn best_offer_stays_on_track<T, W: Owned, E>(
     }
 
     prove identical((branches + [next]).map(branch => branch.link), chosen + [next.link])
+  }
+}
+
+proof fn improved_offer_is_best<T, W: Owned, E>(
+  after: Offer<W>,
+  before: Offer<W>,
+  newest: Size,
+  had_joined: [Bool],
+  batch: Batch,
+  items: [T],
+  distance: fn(T, T) -> W fails E,
+  order: Order<W>,
+) {
+  require is_best_offer(before, had_joined, batch, items, distance, order)
+  require is_improved(after, before, newest, batch, items, distance, order)
+  require newest < had_joined.size, not had_joined[newest], newest != before.item
+  require not batch.is_done_with(newest), not batch.is_done_with(before.item)
+  claim is_best_offer(after, had_joined.with_item_at(newest, true), batch, items, distance, order)
+
+  if batch.measures(min(newest, before.item), max(newest, before.item)) {
+    prove every link: Link<W> {
+      if is_pair(link, items, distance, order)
+          and link.joins(newest, before.item)
+          and identical(
+            after.link,
+            if order.precedes(link, before.link) { link } else { before.link },
+          ) {
+        is_best_offer(after, had_joined.with_item_at(newest, true), batch, items, distance, order)
+      }
+    } by {
+      better_offer_is_best(before, link, newest, had_joined, batch, items, distance, order)
+    }
+  } else {
+    offer_stays_best(before, newest, had_joined, batch, items, distance, order)
   }
 }
 
