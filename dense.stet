@@ -2,7 +2,7 @@
 // joins the tree, and remembers only the best link to each item that's still outside. To add items,
 // it runs on one batch of the new pairs at a time.
 
-part proofs/batches, proofs/offers
+part proofs/batches, proofs/choices, proofs/offers
 
 import ./links { Link, Order }
 import ./meaning {
