@@ -33,6 +33,10 @@ type Offer<W: Owned> { item: Size, link: Link<W> }
 // are those whose earlier item is in start..end, and whose later one is new.
 type Batch { start: Size, end: Size, first_new: Size } where start <= first_new
 
+// Making a tree is like adding all of its items to an empty one. So every item is new, item 0 is
+// the root, and one batch has every pair.
+fn Batch.whole(item_count: Size) -> Batch { Batch { start: 0, end: item_count, first_new: 0 } }
+
 // Whether to measure two of the batch's items, where `a` is the earlier.
 fn Batch.measures(self, a: Size, b: Size) -> Bool { a < @end and b >= @first_new }
 
@@ -55,11 +59,11 @@ pub fn best_tree<T, W: Owned + Copy, E>(
 
   claim terminates
 
-  everything = Batch { start: 0, end: items.size, first_new: 0 }
+  batch = Batch.whole(items.size)
   offers = first_offers(items, 0, 1, items.size, distance, order)
   prove every item in 1..items.size { offers[item - 1].item == item }
-  prove are_first_offers(offers, everything, items, distance, order)
-  var branches = run_prim(everything, offers, items, distance, order)
+  prove are_first_offers(offers, batch, items, distance, order)
+  var branches = run_prim(batch, offers, items, distance, order)
   spec chosen = branches
   proof if is_total(order) { branches_can_be_sorted(order, chosen) }
   branches.sort_with((x, y) => order.precedes(x.link, y.link))
@@ -73,6 +77,152 @@ pub fn best_tree<T, W: Owned + Copy, E>(
   }
 
   branches
+}
+
+// Finds a batch's tree, given the links from its root to its other items. At each step, the item
+// with the best offer joins. Returns the branches in the order that they were chosen.
+// proofs/prim.stet says why they're the best.
+fn run_prim<T, W: Owned + Copy, E>(
+  batch: Batch,
+  take offers: List<Offer<W>>,
+  items: [T],
+  distance: fn(T, T) -> W fails E,
+  order: Order<W>,
+) -> List<Branch<W>> fails BadDistance | E {
+  spec is_ready = are_first_offers(old offers, batch, items, distance, order)
+  claim if succeeds { result.size == (old offers).size }
+  claim if is_ready { succeeds == can_measure_batch(batch, items, distance, order) }
+  claim if is_ready and succeeds {
+    are_chosen(result, batch, items, distance, order)
+      and cover_all_pairs(result, batch, items, distance, order)
+  }
+
+  claim if fails BadDistance { a, b } {
+    b >= batch.first_new and is_unordered(a, b, items, distance, order)
+  }
+
+  proof prim_starts(offers, batch, items, distance, order)
+  var branches = List<Branch<W>>()
+  while not offers.is_empty() {
+    invariant offers.size + branches.size == (old offers).size
+    invariant if is_ready { is_partway(branches, offers, batch, items, distance, order) }
+
+    spec before = offers
+    best = find_best(offers, order)
+    Offer { item, link } = offers.swap_remove(best)
+    proof prim_steps(branches, before, best, offers, batch, items, distance, order)
+    branches.push(Branch { item, turn: branches.size, link })
+    improve_offers(edit offers, item, batch, items, distance, order)
+  }
+
+  proof prim_ends(branches, offers, batch, items, distance, order)
+  branches
+}
+
+// Gives each offer the link from the item that has just joined the tree, if that's better.
+inline fn improve_offers<T, W: Owned, E>(
+  edit offers: [Offer<W>],
+  newest: Size,
+  batch: Batch,
+  items: [T],
+  distance: fn(T, T) -> W fails E,
+  order: Order<W>,
+) fails BadDistance | E {
+  spec before = old offers
+  claim if succeeds {
+    are_improved(offers, before, newest, batch, items, distance, order)
+  }
+
+  claim succeeds == every offer in before {
+    is_measurable(newest, offer.item, batch, items, distance, order)
+  }
+
+  claim if fails BadDistance { a, b } {
+    b >= batch.first_new and is_unordered(a, b, items, distance, order)
+  }
+
+  for at, edit offer in offers {
+    invariant every later in at..before.size { identical(offers[later], before[later]) }
+    invariant every done in 0..at {
+      is_improved(offers[done], before[done], newest, batch, items, distance, order)
+        and is_measurable(newest, before[done].item, batch, items, distance, order)
+    }
+
+    a = min(newest, offer.item)
+    b = max(newest, offer.item)
+    if not batch.measures(a, b) { continue }
+    link = measure(items, a, b, distance, order)
+    if order.precedes(link, offer.link) { offer.link = link }
+  }
+}
+
+fn find_best<W: Owned>(offers: [Offer<W>], order: Order<W>) -> Size {
+  require not offers.is_empty()
+  spec can_compare = is_total(order) and every offer in offers { order.can_rank(offer.link.weight) }
+  claim result < offers.size
+  claim if can_compare {
+    every offer in offers { not order.precedes(offer.link, offers[result].link) }
+  }
+
+  var best: Size = 0
+  for at in 1..offers.size {
+    if order.precedes(offers[at].link, offers[best].link) { best = at }
+  }
+
+  best
+}
+
+// Returns the links from a root to each of the items start..end.
+fn first_offers<T, W: Owned, E>(
+  items: [T],
+  root: Size,
+  start: Size,
+  end: Size,
+  distance: fn(T, T) -> W fails E,
+  order: Order<W>,
+) -> List<Offer<W>> fails BadDistance | E {
+  claim if succeeds {
+    result.size == max(end - start, 0)
+      and are_offers_from(root, start, result, items, distance, order)
+  }
+
+  claim if fails BadDistance { a, b } { b >= root and is_unordered(a, b, items, distance, order) }
+  claim succeeds == every item in start..end {
+    can_measure(min(root, item), max(root, item), items, distance, order)
+  }
+
+  var offers = List<Offer<W>>()
+  for item in start..end {
+    invariant offers.size == item - start
+      and are_offers_from(root, start, offers, items, distance, order)
+    invariant every done in start..item {
+      can_measure(min(root, done), max(root, done), items, distance, order)
+    }
+
+    link = measure(items, min(root, item), max(root, item), distance, order)
+    offers.push(Offer { item, link })
+  }
+
+  offers
+}
+
+inline fn measure<T, W: Owned, E>(
+  items: [T],
+  a: Size,
+  b: Size,
+  distance: fn(T, T) -> W fails E,
+  order: Order<W>,
+) -> Link<W> fails BadDistance | E {
+  require a < b < items.size
+  claim if succeeds {
+    result.a == a and result.b == b and is_pair(result, items, distance, order)
+  }
+
+  claim succeeds == can_measure(a, b, items, distance, order)
+
+  weight = distance(items[a], items[b])
+  if not order.can_rank(weight) { fail BadDistance { a, b } }
+  Link { index: pairs.index(items.size, a, b), a, b, weight }
 }
 
 // Returns the links that may be in the tree over all the items, given the tree over the old ones:
@@ -176,149 +326,4 @@ fn best_of_batches<T, W: Owned + Copy, E>(
   }
 
   links
-}
-
-// Returns the links from a root to each of the items start..end.
-fn first_offers<T, W: Owned, E>(
-  items: [T],
-  root: Size,
-  start: Size,
-  end: Size,
-  distance: fn(T, T) -> W fails E,
-  order: Order<W>,
-) -> List<Offer<W>> fails BadDistance | E {
-  claim if succeeds {
-    result.size == max(end - start, 0)
-      and are_offers_from(root, start, result, items, distance, order)
-  }
-
-  claim if fails BadDistance { a, b } { b >= root and is_unordered(a, b, items, distance, order) }
-  claim succeeds == every item in start..end {
-    can_measure(min(root, item), max(root, item), items, distance, order)
-  }
-
-  var offers = List<Offer<W>>()
-  for item in start..end {
-    invariant offers.size == item - start
-      and are_offers_from(root, start, offers, items, distance, order)
-    invariant every done in start..item {
-      can_measure(min(root, done), max(root, done), items, distance, order)
-    }
-
-    link = measure(items, min(root, item), max(root, item), distance, order)
-    offers.push(Offer { item, link })
-  }
-
-  offers
-}
-
-// Finds a batch's tree, given the links from its root to its other items. Returns its branches in
-// the order that they were chosen. proofs/prim.stet says why they're the best.
-fn run_prim<T, W: Owned + Copy, E>(
-  batch: Batch,
-  take offers: List<Offer<W>>,
-  items: [T],
-  distance: fn(T, T) -> W fails E,
-  order: Order<W>,
-) -> List<Branch<W>> fails BadDistance | E {
-  spec is_ready = are_first_offers(old offers, batch, items, distance, order)
-  claim if succeeds { result.size == (old offers).size }
-  claim if is_ready { succeeds == can_measure_batch(batch, items, distance, order) }
-  claim if is_ready and succeeds {
-    are_chosen(result, batch, items, distance, order)
-      and cover_all_pairs(result, batch, items, distance, order)
-  }
-
-  claim if fails BadDistance { a, b } {
-    b >= batch.first_new and is_unordered(a, b, items, distance, order)
-  }
-
-  proof prim_starts(offers, batch, items, distance, order)
-  var branches = List<Branch<W>>()
-  while not offers.is_empty() {
-    invariant offers.size + branches.size == (old offers).size
-    invariant if is_ready { is_partway(branches, offers, batch, items, distance, order) }
-
-    spec before = offers
-    best = find_best(offers, order)
-    Offer { item, link } = offers.swap_remove(best)
-    proof prim_steps(branches, before, best, offers, batch, items, distance, order)
-    branches.push(Branch { item, turn: branches.size, link })
-    improve_offers(edit offers, item, batch, items, distance, order)
-  }
-
-  proof prim_ends(branches, offers, batch, items, distance, order)
-  branches
-}
-
-// Gives each offer the link from the item that has just joined the tree, if that's better.
-inline fn improve_offers<T, W: Owned, E>(
-  edit offers: [Offer<W>],
-  newest: Size,
-  batch: Batch,
-  items: [T],
-  distance: fn(T, T) -> W fails E,
-  order: Order<W>,
-) fails BadDistance | E {
-  spec before = old offers
-  claim if succeeds {
-    are_improved(offers, before, newest, batch, items, distance, order)
-  }
-
-  claim succeeds == every offer in before {
-    is_measurable(newest, offer.item, batch, items, distance, order)
-  }
-
-  claim if fails BadDistance { a, b } {
-    b >= batch.first_new and is_unordered(a, b, items, distance, order)
-  }
-
-  for at, edit offer in offers {
-    invariant every later in at..before.size { identical(offers[later], before[later]) }
-    invariant every done in 0..at {
-      is_improved(offers[done], before[done], newest, batch, items, distance, order)
-        and is_measurable(newest, before[done].item, batch, items, distance, order)
-    }
-
-    a = min(newest, offer.item)
-    b = max(newest, offer.item)
-    if not batch.measures(a, b) { continue }
-    link = measure(items, a, b, distance, order)
-    if order.precedes(link, offer.link) { offer.link = link }
-  }
-}
-
-fn find_best<W: Owned>(offers: [Offer<W>], order: Order<W>) -> Size {
-  require not offers.is_empty()
-  spec can_compare = is_total(order) and every offer in offers { order.can_rank(offer.link.weight) }
-  claim result < offers.size
-  claim if can_compare {
-    every offer in offers { not order.precedes(offer.link, offers[result].link) }
-  }
-
-  var best: Size = 0
-  for at in 1..offers.size {
-    if order.precedes(offers[at].link, offers[best].link) { best = at }
-  }
-
-  best
-}
-
-inline fn measure<T, W: Owned, E>(
-  items: [T],
-  a: Size,
-  b: Size,
-  distance: fn(T, T) -> W fails E,
-  order: Order<W>,
-) -> Link<W> fails BadDistance | E {
-  require a < b < items.size
-  claim if succeeds {
-    result.a == a and result.b == b and is_pair(result, items, distance, order)
-  }
-
-  claim succeeds == can_measure(a, b, items, distance, order)
-
-  weight = distance(items[a], items[b])
-  if not order.can_rank(weight) { fail BadDistance { a, b } }
-  Link { index: pairs.index(items.size, a, b), a, b, weight }
 }

@@ -355,7 +355,7 @@ proof fn sorted_choices_are_best<T, W: Owned, E>(
   distance: fn(T, T) -> W fails E,
   order: Order<W>,
 ) {
-  spec batch = Batch { start: 0, end: items.size, first_new: 0 }
+  spec batch = Batch.whole(items.size)
 
   require items.size <= Size.largest()
   require is_total(order),
