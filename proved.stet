@@ -1,5 +1,9 @@
 // The rules of NOTES.md, proved of any forest that's the best for a graph. Each call that makes a
-// forest claims that its own is.
+// forest claims that its own is. proofs/scaffolding.stet has what it takes to get them proved for
+// any distances, and for both Int and F64.
+
+part proofs/scaffolding
+
 import ./links { Edge, Goal, Link }
 import ./meaning {
   are_among, connects, continues, corrects, has_no_cycle, lists_pairs, part_count, part_of,
@@ -12,6 +16,21 @@ import ./proofs/rebuilding
 import ./proofs/ties
 import ./proofs/totals { cost, count_within }
 import ./spanning { BadRecord, Forest, Record }
+
+// The rules below say "better" and "worse" by the package's own comparison, so this says what that
+// is.
+pub proof fn better_is_lighter_or_heavier(
+  forest: Forest<Int>,
+  goal: Goal,
+  weight: Int,
+  other: Int,
+) {
+  require forest.ranks_by_value(goal)
+  claim forest.ordering().is_better(weight, other) == match goal {
+    :minimum => weight < other
+    :maximum => weight > other
+  }
+}
 
 // Rule 1: the links are edges of the graph, connect everything that it does, and have no cycle.
 pub proof fn forest_spans_the_graph<W: Owned>(forest: Forest<W>, graph: [Link<W>]) {
@@ -261,6 +280,41 @@ pub fn edges_can_come_later<W: Ordered + Owned + Copy>(
   proof_only(grown.item_count == whole.item_count and identical(grown.links, whole.links))
 }
 
+// Rule 8, for one round of items. `rows` is a table that stands for any distance function.
+pub fn items_can_come_later(
+  item_count: Size,
+  old_item_count: Size,
+  rows: [List<Int?>],
+  take is_at_most: fn(Int, Int) -> Bool,
+  goal: Goal,
+) -> ProofOnly<Bool> {
+  require old_item_count <= item_count
+  claim if succeeds { result }
+
+  items = List<Size>.filled_by(item_count, item => item)
+  whole = spanning.of_distances_with(items, (a, b) => look_up(rows, a, b), is_at_most, goal)
+  var grown = spanning.of_distances_with(
+    items[..old_item_count],
+    (a, b) => look_up(rows, a, b),
+    is_at_most,
+    goal,
+  )
+  grown.add_items(items, (a, b) => look_up(rows, a, b))
+  spec rule = every earlier: [Link<Int>] {
+    every graph: [Link<Int>] {
+      if is_total(whole.ordering())
+          and lists_pairs(earlier, items[..old_item_count], (a, b) => look_up(rows, a, b))
+          and lists_pairs(graph, items, (a, b) => look_up(rows, a, b)) {
+        grown.is_best_for(graph)
+          and whole.is_best_for(graph)
+          and identical(grown.ordering(), whole.ordering())
+      }
+    }
+  }
+
+  proof_only(rule)
+}
+
 // Rule 8: a correction that's accepted gives what the right weight would have at first.
 pub fn weights_can_come_later<W: Ordered + Owned + Copy>(
   item_count: Size,
@@ -329,145 +383,4 @@ pub fn own_order_is_never_lost(
 
   _ = spanning.restore(forest.save()) catch _ { return proof_only(true) }
   proof_only(false)
-}
-
-pub type Start = edges(Size) | distances(Size) | record
-
-pub type Change = add_edges(Size, List<Edge<Int>>) | add_items(List<Size>) | correct(Int, Int)
-
-// The rules above say "better" and "worse" by the package's own comparison, so this says what that
-// is.
-pub proof fn better_is_lighter_or_heavier(
-  forest: Forest<Int>,
-  goal: Goal,
-  weight: Int,
-  other: Int,
-) {
-  require forest.ranks_by_value(goal)
-  claim forest.ordering().is_better(weight, other) == match goal {
-    :minimum => weight < other
-    :maximum => weight > other
-  }
-}
-
-// A condition that nothing met would make a claim say nothing, so this tries the words on a
-// triangle.
-pub proof fn words_fit_a_triangle() {
-  spec ab = Link<Int> { index: 0, a: 0, b: 1, weight: 3 }
-  spec ac = Link<Int> { index: 1, a: 0, b: 2, weight: 8 }
-  spec bc = Link<Int> { index: 2, a: 1, b: 2, weight: 5 }
-  claim lists_pairs([ab, ac, bc], [1, 4, 9], (x, y) => y - x)
-  claim is_route([ab, bc], 0, 2) and not is_route([ab], 0, 2)
-  claim is_spanning_forest([ab, ac], [ab, ac, bc])
-  claim not is_spanning_forest([ab], [ab, ac, bc]) and not has_no_cycle([ab, ac, bc])
-  claim identical(without_cycles([ab, bc, ac]), [ab, bc])
-}
-
-// A distance function's claims are only proved for the functions that the package passes. This one
-// can give any answer for any pair, or fail, so it stands for all those that give Ints and have no
-// effects.
-pub fn of_any_distances(
-  item_count: Size,
-  rows: [List<Int?>],
-  take is_at_most: fn(Int, Int) -> Bool,
-  goal: Goal,
-) -> Forest<Int> {
-  items = List<Size>.filled_by(item_count, item => item)
-  spanning.of_distances_with(items, (a, b) => look_up(rows, a, b), is_at_most, goal)
-}
-
-// The same for adding items. As for edges above, it also shows that the two calls' claims fit
-// together.
-pub fn items_can_come_later(
-  item_count: Size,
-  old_item_count: Size,
-  rows: [List<Int?>],
-  take is_at_most: fn(Int, Int) -> Bool,
-  goal: Goal,
-) -> ProofOnly<Bool> {
-  require old_item_count <= item_count
-  claim if succeeds { result }
-
-  items = List<Size>.filled_by(item_count, item => item)
-  whole = spanning.of_distances_with(items, (a, b) => look_up(rows, a, b), is_at_most, goal)
-  var grown = spanning.of_distances_with(
-    items[..old_item_count],
-    (a, b) => look_up(rows, a, b),
-    is_at_most,
-    goal,
-  )
-  grown.add_items(items, (a, b) => look_up(rows, a, b))
-  spec rule = every earlier: [Link<Int>] {
-    every graph: [Link<Int>] {
-      if is_total(whole.ordering())
-          and lists_pairs(earlier, items[..old_item_count], (a, b) => look_up(rows, a, b))
-          and lists_pairs(graph, items, (a, b) => look_up(rows, a, b)) {
-        grown.is_best_for(graph)
-          and whole.is_best_for(graph)
-          and identical(grown.ordering(), whole.ordering())
-      }
-    }
-  }
-
-  proof_only(rule)
-}
-
-pub data NoDistance {}
-
-fn look_up(rows: [List<Int?>], a: Size, b: Size) -> Int {
-  row = rows.get(a) else fail NoDistance {}
-  entry = row.get(b) else fail NoDistance {}
-  entry else fail NoDistance {}
-}
-
-// A generic rule is only proved for the types that it's used with, so this uses each one with both.
-pub proof fn rules_hold_for_ints_and_floats(ints: Forest<Int>, floats: Forest<F64>, item: Size) {
-  claim true
-
-  // Without this, the rules would be proved only for floats.
-  use_each_rule(ints, [], [], item, 0)
-
-  // Without this, they'd be proved only for Ints.
-  use_each_rule(floats, [], [], item, 0.0)
-}
-
-// The same goes for the calls that add edges, correct, save and restore.
-pub fn calls_hold_for_ints_and_floats(
-  item_count: Size,
-  ints: [Edge<Int>],
-  floats: [Edge<F64>],
-  goal: Goal,
-) {
-  _ = edges_can_come_later(item_count, ints, 0, 0, goal)
-  _ = edges_can_come_later(item_count, floats, 0, 0, goal)
-  _ = weights_can_come_later(item_count, ints, 0, 0, goal)
-  _ = weights_can_come_later(item_count, floats, 0, 0.0, goal)
-  _ = saving_loses_nothing(item_count, ints, goal)
-  _ = saving_loses_nothing(item_count, floats, goal)
-  _ = spanning.restore(spanning.of_edges(item_count, ints, goal).save())
-  _ = spanning.restore(spanning.of_edges(item_count, floats, goal).save())
-}
-
-proof fn use_each_rule<W: Owned + Copy>(
-  forest: Forest<W>,
-  graph: [Link<W>],
-  other: [Link<W>],
-  item: Size,
-  weight: W,
-) {
-  spec order = forest.ordering()
-  claim true
-
-  // Each call has its rule proved for W, and for all arguments, not just these.
-  if forest.is_best_for(graph) and order.can_rank(weight) {
-    forest_spans_the_graph(forest, graph)
-    if is_spanning_forest(other, graph) { no_forest_is_better(forest, graph, other, weight) }
-    if is_stable_sort(order, other, graph) { ties_go_to_the_earlier_edge(forest, graph, other) }
-    paths_follow_the_graph(forest, graph, item, item)
-    no_route_has_a_better_worst_edge(forest, graph, [], item, item, weight)
-    worst_is_the_worst(forest, graph, item, item)
-    groups_are_the_parts_at_a_threshold(forest, graph, weight)
-    each_part_has_one_tree(forest, graph)
-    only_one_forest_is_best(forest, forest, graph)
-  }
 }
