@@ -299,7 +299,12 @@ pub fn items_can_come_later(
     is_at_most,
     goal,
   )
+  spec before = grown
   grown.add_items(items, (a, b) => look_up(rows, a, b))
+
+  // Both calls were given the same order.
+  prove identical(before.ordering(), whole.ordering())
+    and identical(grown.ordering(), whole.ordering())
   spec rule = every earlier: [Link<Int>] {
     every graph: [Link<Int>] {
       if is_total(whole.ordering())

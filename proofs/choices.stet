@@ -112,7 +112,7 @@ proof fn step_keeps_partway<T, W: Owned, E>(
   one_offer_goes(offers, best, rest, after, items.size, order)
   prove identical(joined_items(after, items.size), has_joined)
 
-  prove every at, offer in rest {
+  prove every offer in rest {
     is_best_offer(offer, had_joined, batch, items, distance, order)
       and not batch.is_done_with(offer.item)
       and offer.item != next.item

@@ -3,21 +3,20 @@
 part of proved
 
 // A distance function's claims are only proved for the functions that the package passes. This one
-// can give any answer for any pair, or fail, so it stands for all those that give Ints and have no
-// effects.
-pub fn of_any_distances(
+// can give any answer for any pair, or fail, so it stands for all those that have no effects.
+pub fn of_any_distances<W: Owned + Copy>(
   item_count: Size,
-  rows: [List<Int?>],
-  take is_at_most: fn(Int, Int) -> Bool,
+  rows: [List<W?>],
+  take is_at_most: fn(W, W) -> Bool,
   goal: Goal,
-) -> Forest<Int> {
+) -> Forest<W> {
   items = List<Size>.filled_by(item_count, item => item)
   spanning.of_distances_with(items, (a, b) => look_up(rows, a, b), is_at_most, goal)
 }
 
 pub data NoDistance {}
 
-fn look_up(rows: [List<Int?>], a: Size, b: Size) -> Int {
+fn look_up<W: Owned + Copy>(rows: [List<W?>], a: Size, b: Size) -> W {
   row = rows.get(a) else fail NoDistance {}
   entry = row.get(b) else fail NoDistance {}
   entry else fail NoDistance {}
@@ -39,21 +38,32 @@ pub proof fn rules_hold_for_ints_and_floats(ints: Forest<Int>, floats: Forest<F6
   use_each_rule(floats, [], [], item, 0.0)
 }
 
-// The same goes for the calls that add edges, correct, save and restore.
+// The same goes for the calls.
 pub fn calls_hold_for_ints_and_floats(
+  ints: Inputs<Int>,
+  floats: Inputs<F64>,
   item_count: Size,
-  ints: [Edge<Int>],
-  floats: [Edge<F64>],
   goal: Goal,
 ) {
-  _ = edges_can_come_later(item_count, ints, 0, 0, goal)
-  _ = edges_can_come_later(item_count, floats, 0, 0, goal)
-  _ = weights_can_come_later(item_count, ints, 0, 0, goal)
-  _ = weights_can_come_later(item_count, floats, 0, 0.0, goal)
-  _ = saving_loses_nothing(item_count, ints, goal)
-  _ = saving_loses_nothing(item_count, floats, goal)
-  _ = spanning.restore(spanning.of_edges(item_count, ints, goal).save())
-  _ = spanning.restore(spanning.of_edges(item_count, floats, goal).save())
+  make_each_call(ints, item_count, goal)
+  make_each_call(floats, item_count, goal)
+}
+
+pub data Inputs<W: Owned> {
+  edges: List<Edge<W>>,
+  rows: List<List<W?>>,
+  weight: W,
+  is_at_most: fn(W, W) -> Bool,
+}
+
+fn make_each_call<W: Ordered + Owned + Copy>(inputs: Inputs<W>, item_count: Size, goal: Goal) {
+  Inputs { edges, rows, weight, is_at_most } = inputs
+  _ = edges_can_come_later(item_count, edges, 0, 0, goal)
+  _ = weights_can_come_later(item_count, edges, 0, weight, goal)
+  _ = saving_loses_nothing(item_count, edges, goal)
+  _ = of_any_distances(item_count, rows, is_at_most, goal)
+  forest = spanning.of_edges_with(item_count, edges, is_at_most, goal)
+  _ = spanning.restore_with(forest.save(), is_at_most).split_into(item_count)
 }
 
 proof fn use_each_rule<W: Owned + Copy>(
