@@ -3,8 +3,8 @@
 // Items are numbered from 0. Ties go to the earlier edge, so a forest is exactly what stably
 // sorting the edges and keeping each one that closes no cycle would give.
 //
-// The package's code has no `proved require`. Each user's release would have to prove it again,
-// through their own order, and some orders stop that proof. test/releases.sh checks this.
+// Each call has its claims first, and then its steps. meaning.stet and forest_meaning.stet define
+// the claims' words, and proved.stet says what follows from them.
 
 pub module
 
@@ -154,7 +154,6 @@ pub fn of_distances_with<T, W: Owned + Copy, E>(
   }
 
   claim if fails BadDistance { a, b } { is_unordered(a, b, items, distance, order) }
-
   claim succeeds == can_measure_all(items, distance, order)
   claim if succeeds { result.is_from_distances() }
   claim if succeeds {
