@@ -37,7 +37,6 @@ fn main() {
   half.add_items(hashes, bits_apart)
   if half.links != whole.links { fail Mismatch { what: "the links after adding half" } }
 
-  // The prover needs this call too: it can't check of_edges' claims in a program that has none.
   plain = spanning.of_edges(hashes.size, whole.links.map(link => Edge(link.a, link.b, link.weight)))
   if half.groups_at(15) != plain.groups_at(15) { fail Mismatch { what: "the groups" } }
 }
