@@ -1,5 +1,5 @@
 #!/usr/bin/env python3
-# Runs README.md's programs as a user would, in a project that adds this package. A comment at
+# Runs README.md's programs as a user would, in the project that its commands start. A comment at
 # the end of a Console.print gives the line that it has to print.
 import pathlib
 import re
@@ -8,7 +8,9 @@ import sys
 import tempfile
 
 package = pathlib.Path.cwd()
-blocks = re.findall(r"^```stet\n(.*?)^```", (package / "README.md").read_text(), re.M | re.S)
+readme = (package / "README.md").read_text()
+[commands] = re.findall(r"^```sh\n(.*?)^```", readme, re.M | re.S)
+blocks = re.findall(r"^```stet\n(.*?)^```", readme, re.M | re.S)
 programs = [block for block in blocks if "fn main()" in block]
 
 
@@ -21,9 +23,9 @@ def stet(folder, *args):
 
 printed = []
 with tempfile.TemporaryDirectory() as folder:
-    stet(folder, "new", "user", "tool", "empty")
-    project = pathlib.Path(folder, "user")
-    stet(project, "add", str(package), "local/spanning")
+    pathlib.Path(folder, "spanning").symlink_to(package)
+    subprocess.run(["sh", "-ec", commands], cwd=folder, check=True, stdout=subprocess.DEVNULL)
+    project = pathlib.Path(folder, "planner")
     for program in programs:
         (project / "src/main.stet").write_text(program)
         lines = stet(project, "run").splitlines()
