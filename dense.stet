@@ -104,7 +104,6 @@ fn run_prim<T, W: Owned + Copy, E>(
   proof prim_starts(offers, batch, items, distance, order)
   var branches = List<Branch<W>>()
   while not offers.is_empty() {
-    invariant offers.size + branches.size == (old offers).size
     invariant if is_ready { is_partway(branches, offers, batch, items, distance, order) }
 
     spec before = offers
@@ -115,7 +114,6 @@ fn run_prim<T, W: Owned + Copy, E>(
     improve_offers(edit offers, item, batch, items, distance, order)
   }
 
-  proof prim_ends(branches, offers, batch, items, distance, order)
   branches
 }
 
@@ -141,13 +139,7 @@ inline fn improve_offers<T, W: Owned, E>(
     b >= batch.first_new and is_unordered(a, b, items, distance, order)
   }
 
-  for at, edit offer in offers {
-    invariant every later in at..before.size { identical(offers[later], before[later]) }
-    invariant every done in 0..at {
-      is_improved(offers[done], before[done], newest, batch, items, distance, order)
-        and is_measurable(newest, before[done].item, batch, items, distance, order)
-    }
-
+  for edit offer in offers {
     a = min(newest, offer.item)
     b = max(newest, offer.item)
     if not batch.measures(a, b) { continue }
@@ -253,7 +245,6 @@ pub fn candidates<T, W: Owned + Copy, E>(
 
   kept = old_links.map(link => Link { ..link, index: pairs.index(items.size, link.a, link.b) })
   added = best_of_batches(first_new, items, distance, order)
-  prove are_renumbered(kept, old_links, items.size)
   prove every earlier: [Link<W>] {
     every graph: [Link<W>] {
       if is_total(order)
@@ -301,6 +292,7 @@ fn best_of_batches<T, W: Owned + Copy, E>(
   // The first batch reaches to the end of the list, so it also has the pairs of two new items.
   var links = List<Link<W>>(), end: Size = items.size
   while end > 0 {
+    // The links so far can do without every new pair whose earlier item is `end` or later.
     invariant stand_for_new_pairs(links, end, first_new, items, distance, order)
     decreases end
 

@@ -249,7 +249,6 @@ pub proof fn only_one_forest_is_best<W: Owned>(
   require rank_alike(forest.ordering(), other.ordering())
   claim identical(forest.links, other.links)
 
-  ranking.like_orders_agree(other.ordering(), forest.ordering(), other.links, graph)
   rebuilding.best_links_agree(
     forest.ordering(),
     forest.links,

@@ -114,8 +114,6 @@ pub fn check_for_cycle<W: Owned>(checked: [Link<W>], kept: [Link<W>]) fails BadR
   claim succeeds == are_all_kept(checked, kept)
 
   for position, link in checked {
-    invariant are_all_kept(checked[..position], kept)
-
     if kept.get(position)?.index != link.index { fail :cycle(position) }
   }
 }
@@ -136,8 +134,6 @@ fn find_repeated_index<W: Owned>(checked: [Link<W>]) -> Size? {
   indexes.sort()
   proof permutation_distinct(indexes, unsorted, index => index)
   for at in 1..indexes.size {
-    invariant every done in 1..at { indexes[done - 1] < indexes[done] }
-
     if indexes[at - 1] == indexes[at] { return indexes[at] }
   }
 

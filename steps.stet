@@ -76,9 +76,6 @@ fn followed_by<W: Owned + Copy>(
   all.reserve(kept.size + edges.size)
   all.extend(kept)
   for at, Edge { a, b, weight } in edges {
-    invariant all.size == kept.size + at and identical(all[..kept.size], kept)
-    invariant are_numbered_from(first_index, all[kept.size..], edges[..at])
-
     all.push(Link { index: first_index + at, a, b, weight })
   }
 

@@ -103,7 +103,6 @@ proof fn batch_adds_its_pairs<T, W: Owned, E>(
   more = links + own
   prove every link in chosen { is_in_batch(link, batch, items, distance, order) }
 
-  prove chosen.all_distinct(link => (link.a, link.b))
   if is_total(order) {
     prove every link in chosen { covers(order, more, link) } by {
       if link.a < batch.end {
@@ -196,8 +195,9 @@ proof fn old_pairs_are_covered<T, W: Owned, E>(
   prove has_pair(earlier, edge.a, edge.b)
 
   if earlier.first_where(was => was.a == edge.a and was.b == edge.b) is some(was) {
-    // Both lists put the old pairs in dictionary order, so their ties go the same way.
     rebuilding.best_links_differ(order, links, earlier)
+
+    // Both lists put the old pairs in dictionary order, so their ties go the same way.
     prove every at, link in kept { (edge.index < link.index) == (was.index < links[at].index) } by {
       pairs.pairs_keep_their_order(graph, items.size, edge.index, link.index)
       pairs.pairs_keep_their_order(earlier, first_new, was.index, links[at].index)
@@ -224,7 +224,6 @@ proof fn candidates_stand_for_all_pairs<T, W: Owned, E>(
   claim can_stand_for(order, kept + added, graph)
 
   all = kept + added
-  rebuilding.best_links_differ(order, links, earlier)
   prove every link in all {
     link.index < graph.size and identical(graph[link.index], link)
   } by {

@@ -12,10 +12,7 @@ proof fn prim_starts<T, W: Owned, E>(
     is_partway([], offers, batch, items, distance, order)
   } by {
     has_joined = joined_items(offers, items.size)
-    prove every offer in offers { not batch.is_done_with(offer.item) }
-    prove every item, joined in has_joined { joined == batch.is_done_with(item) }
     first_offers_are_best(offers, has_joined, batch, items, distance, order)
-    unfold is_partway([], offers, batch, items, distance, order)
   }
 }
 
@@ -159,24 +156,6 @@ proof fn one_offer_goes<W: Owned>(
   prove every at, offer in offers {
     at == best or after[if at == rest.size { best } else { at }].item == offer.item
   }
-}
-
-proof fn prim_ends<T, W: Owned, E>(
-  branches: [Branch<W>],
-  offers: [Offer<W>],
-  batch: Batch,
-  items: [T],
-  distance: fn(T, T) -> W fails E,
-  order: Order<W>,
-) {
-  require offers.size == 0
-  claim if is_partway(branches, offers, batch, items, distance, order) {
-    are_chosen(branches, batch, items, distance, order)
-      and cover_all_pairs(branches, batch, items, distance, order)
-      and can_measure_batch(batch, items, distance, order)
-  }
-
-  unfold is_partway(branches, offers, batch, items, distance, order)
 }
 
 proof fn first_offers_are_best<T, W: Owned, E>(

@@ -29,7 +29,6 @@ proof fn corrections_are_best<W: Owned>(
     }
   } by {
     corrected_links_stand_for_all(before, earlier, position, corrected, candidates, graph)
-    prove after.is_best_for(graph)
     no_link_is_lost(before, after, candidates, graph)
   }
 }
@@ -52,7 +51,6 @@ proof fn corrected_links_stand_for_all<W: Owned>(
   }
 
   next_index_counts_edges(forest, earlier)
-  rebuilding.best_links_differ(forest.order, forest.links, earlier)
 
   prove every at, edge in graph { covers(forest.order, candidates, edge) } by {
     if at == corrected.index {

@@ -27,8 +27,6 @@ pub proof fn links_are_ordered<W: Owned>(order: Order<W>, x: Link<W>, y: Link<W>
   weights_are_ordered(order, x.weight, y.weight, z.weight)
   weights_are_ordered(order, y.weight, z.weight, x.weight)
   weights_are_ordered(order, z.weight, x.weight, y.weight)
-  weights_are_ordered(order, x.weight, z.weight, y.weight)
-  weights_are_ordered(order, y.weight, x.weight, z.weight)
 }
 
 // A stable sort by weight puts a graph's edges in the order of `precedes`.
@@ -46,14 +44,6 @@ pub proof fn like_orders_agree<W: Owned>(
 ) {
   require rank_alike(order, other), is_total(order), are_best(order, links, graph)
   claim is_total(other) and are_best(other, links, graph)
-
-  prove every x: W {
-    every y: W {
-      every z: W { is_total_on(other, x, y, z) }
-    }
-  } by {
-    prove is_total_on(order, x, y, z)
-  }
 
   prove every edge in graph { covers(other, links, edge) } by {
     parts.more_links_connect_more(up_to(order, links, edge), up_to(other, links, edge))

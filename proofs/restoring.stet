@@ -28,12 +28,9 @@ proof fn real_records_come_back<W: Owned>(record: Record<W>, saved: [Link<W>], f
       }
     }
   } by {
-    prove identical(original.links, saved)
     ranking.like_orders_agree(original.order, order, original.links, graph)
-    prove can_rank_all(order, saved) and is_ascending(order, saved)
     forest_has_no_cycle(forest)
     rebuilding.forests_keep_every_link(order, forest.links, saved)
-    same_links_are_as_good(forest, original, graph)
   }
 }
 
@@ -44,6 +41,8 @@ proof fn no_link_is_added<W: Owned>(forest: Forest<W>, saved: [Link<W>]) {
   claim if are_all_kept(saved, forest.links) { identical(forest.links, saved) }
 
   forest_has_no_cycle(forest)
+
+  // The saved links connect all that the forest does, so there are at least as many of them.
   parts.links_connect_their_ends(saved)
   parts.forests_are_smallest(forest.links, saved)
 }
@@ -56,9 +55,7 @@ proof fn real_records_are_well_formed<W: Owned>(
   require forest.is_best_for(graph), forest.is_saved_as(record)
   claim is_well_formed(record, forest.order)
 
-  rebuilding.best_links_differ(forest.order, forest.links, graph)
   next_index_counts_edges(forest, graph)
-  prove if graph.size > 0 { graph[0].a < forest.item_count }
   if forest.is_from_distances() {
     prove every link in forest.links {
       link.a < link.b and link.index == pairs.pair_number(forest.item_count, link.a, link.b)
@@ -82,17 +79,4 @@ proof fn pairs_make_one_tree<W: Owned>(forest: Forest<W>, graph: [Link<W>]) {
   }
 
   parts.forests_count_parts(forest.links, forest.item_count)
-}
-
-proof fn same_links_are_as_good<W: Owned>(forest: Forest<W>, other: Forest<W>, graph: [Link<W>]) {
-  require other.is_best_for(graph), identical(forest.links, other.links)
-  require forest.item_count == other.item_count, forest.source == other.source
-  require rank_alike(forest.order, other.order)
-  claim forest.is_best_for(graph)
-
-  ranking.like_orders_agree(other.order, forest.order, other.links, graph)
-  prove every edge in graph { covers(forest.order, forest.links, edge) } by {
-    theirs = up_to(other.order, other.links, edge)
-    parts.more_links_connect_more(theirs, up_to(forest.order, forest.links, edge))
-  }
 }

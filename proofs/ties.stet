@@ -22,6 +22,8 @@ pub proof fn best_links_close_no_cycle<W: Owned>(
       best_links_close_no_cycle(order, rest, earlier)
     } else {
       best_links_close_no_cycle(order, links, earlier)
+
+      // The links cover the last edge, so it would close a cycle.
       parts.more_links_connect_more(up_to(order, links, last), links)
     }
   }
