@@ -202,13 +202,13 @@ Records from before there was a `has_own_order` aren't protected in this way. Ei
 Here "the graph" is all the edges that you've given so far, with any corrected weights. A distance function counts as one edge for each pair of items, in the order given under "Ties". spanning.stet and proved.stet state these rules, and meaning.stet and forest_meaning.stet define most of their words. The limits under "Where the proofs stop" apply to them all.
 
 - **The links** are edges of the graph, with the right ends, weights and indexes, and are exactly those that "Ties" describes, in that order. They connect everything that the graph does, and `tree_count()` is its number of parts. That they have no cycle is checked on every call that makes or changes a forest.
-- **No other spanning forest is better.** None has a better total, with Int weights in their own order. In any order, none has more links that are at least as good as a given weight.
+- **No other spanning forest is better.** With Int weights in their natural order, none has a better total. In any order, none has more links that are at least as good as a given weight.
 - **A path** is found exactly when the graph connects the two items, and goes from its start to its end by the graph's edges. No route has a better worst edge, and `worst` is the path's worst link, or the latest of those that tie.
 - **Groups** hold each item exactly once, and none is empty. `members` and `group_of` agree, and are in the order given above. In `groups_at`, two items share a group exactly when edges no worse than the threshold connect them. `split_into` gives exactly that many groups, by cutting the worst links.
 - **After any mix of growing, correcting and restoring,** all of that still holds, and the links are those that everything at once would give. That assumes the same old items, distance function and order. Growing and correcting keep the goal and the order, and change nothing if they fail.
 - **A correction** keeps every item, and every link with its ends and index. It uses up no index, and leaves a forest that counts as made from edges.
 - **A forest's own record** is never refused, given its order. A record that's accepted has none of the faults that `BadRecord` names, and the forest has exactly its item count, goal, source and links.
-- **An order of your own** is never lost by `restore`, however the forest has grown or been corrected. `missing_order` is given exactly when the record says that it had one, which it doesn't if it never did.
+- **An order of your own** is never lost by `restore`, however the forest has grown or been corrected. `missing_order` is given exactly when the record says that it had one, and the record of a forest that was never given one doesn't.
 - **Every call but restoring is refused exactly when this page says.** A weight or threshold is refused if it isn't at most itself, and a count if it's below the number of trees or above the number of items.
 - **A refusal says what's wrong.** It names the first bad edge, an item that doesn't exist, or the range of counts. `BadDistance` names a bad pair, unless your function passed it on from another forest. `add_items` and `correct_weight` give the reasons above, and a correction's has its index.
 
